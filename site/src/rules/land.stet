@@ -1,4 +1,5 @@
 // The stages' surveys, laid end to end to make one mountain range.
+import ./aim { Aim }
 import ./route { Stage }
 import ./survey { survey_of }
 import ./vector { Vector }
@@ -14,6 +15,7 @@ pub data Course {
   ground: List<Vector>,
   ring: Vector?,
   far_ledge: Ledge?,
+  sure_aim: Aim?,
 }
 
 const courses = lay_out()
@@ -39,7 +41,7 @@ fn lay_out() -> List<Course> {
       y: next_stand.y,
     })
 
-    laid.push(Course { stand, next_stand, ground, ring, far_ledge })
+    laid.push(Course { stand, next_stand, ground, ring, far_ledge, sure_aim: survey.sure_aim })
     stand = next_stand
   }
 

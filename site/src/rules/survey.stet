@@ -1,5 +1,6 @@
 // The shape of each stage. A point is a distance ahead of where the mule stands and a height above
 // it, so one stage can be tuned without touching the others.
+import ./aim { Aim }
 import ./route { Stage }
 
 pub data Survey {
@@ -9,6 +10,8 @@ pub data Survey {
   ring: (Int, Int)? = none,
   // How far ahead the far ledge begins, if there's a gap to cross.
   far_edge: Int? = none,
+  // A throw that works. The tests make it, and it's shown to a player who is stuck.
+  sure_aim: Aim? = none,
 }
 
 pub fn survey_of(stage: Stage) -> Survey {
@@ -16,28 +19,34 @@ pub fn survey_of(stage: Stage) -> Survey {
     :apricot_terrace => Survey {
       ground: [(160, 0), (380, 14), (600, 44), (760, 56), (900, 56)],
       ring: (340, 290),
+      sure_aim: Aim(40, 80),
     }
     :millstone => Survey {
       ground: [(160, 0), (340, 30), (560, 96), (680, 110), (820, 110)],
       ring: (210, 490),
+      sure_aim: Aim(66, 90),
     }
     :weavers_shelf => Survey {
       ground: [(160, 0), (480, -10), (820, 0), (1120, 40), (1300, 40)],
-      ring: (760, 270),
+      ring: (650, 250),
+      sure_aim: Aim(26, 100),
     }
     :brook => Survey {
       ground: [
-        (150, 0), (175, -130), (230, -330), (430, -330), (478, -150), (500, -20), (900, -20),
+        (150, 0), (175, -130), (230, -330), (490, -330), (538, -150), (560, -20), (1040, -20),
       ],
-      far_edge: 500,
+      far_edge: 560,
+      sure_aim: Aim(38, 92),
     }
     :honey_cliff => Survey {
       ground: [(160, 0), (420, 26), (640, 80), (780, 96), (920, 96)],
       ring: (330, 660),
+      sure_aim: Aim(65, 100),
     }
     :gorge => Survey {
-      ground: [(130, 0), (160, -170), (250, -420), (740, -420), (815, -190), (850, 20), (1280, 20)],
-      far_edge: 850,
+      ground: [(130, 0), (160, -170), (250, -420), (800, -420), (875, -190), (910, 20), (1340, 20)],
+      far_edge: 910,
+      sure_aim: Aim(50, 100),
     }
     :swallows_eave => Survey {
       ground: [
@@ -45,24 +54,28 @@ pub fn survey_of(stage: Stage) -> Survey {
       ],
       ring: (620, 330),
       far_edge: 1250,
+      sure_aim: Aim(42, 72),
     }
     :stair => Survey {
       ground: [
-        (130, 0), (190, -320), (400, -320), (440, -40), (490, 10), (510, 220), (560, 270),
-        (580, 460), (1000, 460),
+        (130, 0), (190, -320), (440, -320), (480, -40), (560, 10), (585, 220), (670, 270),
+        (695, 460), (1160, 460),
       ],
-      far_edge: 580,
+      far_edge: 695,
+      sure_aim: Aim(62, 100),
     }
     :saltgate => Survey {
       ground: [(160, 0), (520, 20), (900, 90), (1260, 150), (1460, 150)],
-      ring: (920, 560),
+      ring: (820, 520),
+      sure_aim: Aim(42, 100),
     }
     :needle => Survey {
       ground: [
-        (130, 0), (210, -380), (500, -380), (590, 60), (660, 330), (715, 130), (810, -380),
-        (1190, -380), (1270, 40), (1750, 40),
+        (130, 0), (165, -190), (240, -380), (620, -380), (700, 20), (735, 90), (780, 370),
+        (835, 170), (860, -60), (930, -380), (1380, -380), (1450, -170), (1480, 40), (1980, 40),
       ],
-      far_edge: 1270,
+      far_edge: 1480,
+      sure_aim: Aim(52, 100),
     }
     :last_barley => Survey {
       ground: [
@@ -70,6 +83,7 @@ pub fn survey_of(stage: Stage) -> Survey {
       ],
       ring: (900, 500),
       far_edge: 1620,
+      sure_aim: Aim(43, 100),
     }
     :icefall => Survey {
       ground: [
@@ -77,24 +91,28 @@ pub fn survey_of(stage: Stage) -> Survey {
         (860, 680), (1300, 680),
       ],
       far_edge: 860,
+      sure_aim: Aim(65, 100),
     }
     :peak => Survey {
       ground: [
-        (160, 0), (300, 130), (390, 190), (520, 420), (590, 470), (700, 640), (790, 500),
-        (860, 460), (1000, 220), (1100, 150), (1200, 40), (1750, 40),
+        (160, 0), (320, 130), (420, 190), (570, 450), (650, 510), (790, 730), (890, 570),
+        (960, 530), (1100, 260), (1200, 180), (1310, 40), (1860, 40),
       ],
-      far_edge: 1200,
+      far_edge: 1310,
+      sure_aim: Aim(66, 100),
     }
     :house_beyond => Survey {
       ground: [(160, 0), (500, -14), (860, 0), (1080, 0)],
       ring: (560, 250),
+      sure_aim: Aim(26, 70),
     }
     :descent => Survey {
       ground: [
         (130, 0), (220, -380), (480, -700), (640, -1150), (1050, -1500), (1300, -2000),
-        (1800, -2520), (2850, -2520), (2960, -2400), (3000, -2200), (3400, -2200),
+        (1800, -2430), (3600, -2430), (3710, -2300), (3778, -2100), (4150, -2100),
       ],
-      far_edge: 3000,
+      far_edge: 3778,
+      sure_aim: Aim(28, 100),
     }
     :hall => Survey { ground: [(1200, 0), (4000, 60)] }
   }

@@ -1,0 +1,77 @@
+// One flight of the pair, from letting go until it's caught, lands or misses.
+import ./aim { Aim }
+import ./land { Course, course_of }
+import ./pair { Pair, Touches, ticks_per_second }
+import ./progress { Progress }
+import ./route { Stage, box_kg, mule_kg }
+
+pub const ring_reach = 72.0
+pub const longest_flight = 8 * ticks_per_second
+
+// After hitting a rock, the pair have this long to tumble somewhere useful.
+const tumble_ticks = 70
+
+pub type Outcome = caught | landed | missed
+
+// A throw has to reach the stage's ring, if it has one, before the far ledge counts.
+pub type Target = ring | far_ledge
+
+pub data Flight {
+  stage: Stage,
+  box_kg: Int,
+  pair: Pair,
+  target: Target,
+  ticks_left: Int = longest_flight,
+}
+
+pub fn Flight.new(progress: Progress, aim: Aim) -> Flight {
+  course = course_of(progress.stage)
+  target: Target = if course.ring is none { :far_ledge } else { :ring }
+  Flight {
+    stage: progress.stage,
+    box_kg: box_kg(progress.ballots),
+    pair: Pair.flung_from(course.stand, aim),
+    target,
+  }
+}
+
+// Returns none while the flight goes on.
+pub fn Flight.tick(edit self) -> Outcome? {
+  // No flight lasts for ever, however the pair are wedged.
+  claim if result is none { 0 <= @ticks_left < old @ticks_left }
+
+  if @ticks_left <= 0 { return :missed }
+  @ticks_left -= 1
+
+  course = course_of(@stage)
+  touches = @pair.tick(@box_kg)
+  if @target == :ring and is_at_ring(course, @pair) { return :caught }
+  if @target == :far_ledge and is_on_far_ledge(course, touches, @box_kg) { return :landed }
+  if is_in_thicket(course, @pair) { return :missed }
+  if touches.box is not none { @ticks_left = min(@ticks_left, tumble_ticks) }
+  none
+}
+
+// Plays the flight to its end.
+pub fn Flight.finish(edit self) -> Outcome {
+  loop {
+    if @tick() is some(outcome) { return outcome }
+  }
+}
+
+fn is_at_ring(course: Course, pair: Pair) -> Bool {
+  course.ring is some(ring) and (pair.box.position - ring).length() <= ring_reach
+}
+
+// The box can haul the mule up after it, but only once it's the heavier of the two.
+fn is_on_far_ledge(course: Course, touches: Touches, kg: Int) -> Bool {
+  ledge = course.far_ledge else return false
+  if touches.mule is some(point) and ledge.has(point) { return true }
+  kg > mule_kg and touches.box is some(point) and ledge.has(point)
+}
+
+// Every gorge has a springy thicket of rhododendrons at the bottom.
+fn is_in_thicket(course: Course, pair: Pair) -> Bool {
+  top = max(course.stand.y, course.next_stand.y) + 230.0
+  max(pair.mule.position.y, pair.box.position.y) > top
+}

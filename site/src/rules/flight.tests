@@ -1,0 +1,55 @@
+import math { tau }
+import ./aim { least_strength }
+
+fn sure_aim(stage: Stage) -> Aim {
+  course_of(stage).sure_aim else panic("the stage has no throw")
+}
+
+fn sure_flight(stage: Stage) -> Flight { Flight(Progress(stage), sure_aim(stage)) }
+
+test "every stage can be done with the weight gathered before it, give or take two degrees" {
+  stage = Stage.all[each(0..Int(Stage.hall))]
+  aim = sure_aim(stage)
+  var flight = Flight(Progress(stage), Aim(aim.degrees + each(-2..=2), aim.strength))
+  expect flight.finish() == (if stage.voters > 0 { :caught } else { :landed })
+}
+
+test "without the last voter's ballot, no throw at all reaches the hall" {
+  set_time_limit(120s)
+  for degrees in 0..=180 {
+    for strength in least_strength..=100 {
+      var flight = Flight {
+        ..Flight(Progress(:descent), Aim(degrees, strength)),
+        box_kg: box_kg(48),
+      }
+
+      expect flight.finish() == :missed
+    }
+  }
+}
+
+test "the empty box never lifts the mule" (aim: Aim) {
+  var flight = Flight(Progress(:apricot_terrace), aim)
+  while flight.tick() is none { expect not flight.pair.is_mule_aloft() }
+}
+
+test "two villages' ballots tug the mule into a trot" {
+  var flight = sure_flight(:weavers_shelf)
+  while flight.tick() is none { expect not flight.pair.is_mule_aloft() }
+  expect flight.pair.mule.velocity.x > 150.0
+}
+
+test "in the high passes, the mule goes end over end" {
+  var flight = sure_flight(each(Stage.needle, Stage.peak, Stage.descent))
+  _ = flight.finish()
+  expect flight.pair.mule.turn > tau
+}
+
+test "neither of the pair ever passes into the rock" (stage: Stage, aim: Aim) {
+  var flight = Flight(Progress(stage), aim)
+  while flight.tick() is none {
+    for body in [flight.pair.mule, flight.pair.box] {
+      expect body.position.y < land.ground_at(body.position.x).y
+    }
+  }
+}
