@@ -65,6 +65,13 @@ pub fn ground_at(x: F64) -> Vector {
   from.toward(to, (x - from.x) / (to.x - from.x))
 }
 
+// The y of the highest ground from `left` to `right`.
+pub fn summit_between(left: F64, right: F64) -> F64 {
+  var summit = min(ground_at(left).y, ground_at(right).y)
+  for point in outline[stretch_at(left)..stretch_at(right)] { summit = min(summit, point.y) }
+  summit
+}
+
 // `normal` points out of the ground.
 pub data Contact { point: Vector, normal: Vector }
 

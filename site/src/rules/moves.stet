@@ -1,0 +1,130 @@
+// What the pair do between flights. Each move is worked out from its starting pose and a count of
+// ticks, so it always ends in the same place.
+import math { pi, tau }
+import ./land { Course, ground_at }
+import ./pair { Body, Pair, box_radius, mule_radius, saddle, tick_seconds, unwound }
+import ./vector { Vector }
+
+pub const rebound_ticks = 150
+pub const swing_ticks = 400
+const settle_ticks = 100
+
+const plod_speed = 240.0
+
+// How far the box hangs below a ring, and the mule below the box.
+const box_drop = 46.0
+const mule_drop = 270.0
+const swing_radians = 1.1
+
+// The pair bounce back to `stand` from wherever a throw left them.
+pub fn rebound(from: Pair, stand: Vector, ticks: Int) -> Pair {
+  share = share_of(ticks, rebound_ticks)
+  with_box_snapping_home(hop(from.mule, stand.x, share), from, share)
+}
+
+// The mule finds its feet at `foothold`, and walks on to `stand`.
+pub fn plod(from: Pair, foothold: F64, stand: Vector, ticks: Int) -> Pair {
+  if ticks < settle_ticks {
+    share = share_of(ticks, settle_ticks)
+    return with_box_snapping_home(hop(from.mule, foothold, share), from, share)
+  }
+
+  var walking = Pair.standing_at(ground_at(min(plodded_to(foothold, ticks), stand.x)))
+  walking.mule.velocity.x = plod_speed
+  walking
+}
+
+pub fn is_plod_over(foothold: F64, stand: Vector, ticks: Int) -> Bool {
+  plodded_to(foothold, ticks) >= stand.x
+}
+
+fn plodded_to(foothold: F64, ticks: Int) -> F64 {
+  foothold + F64(ticks - settle_ticks) * tick_seconds * plod_speed
+}
+
+// The place on the path where a moving mule comes to rest.
+pub fn foothold_for(mule: Body, course: Course) -> F64 {
+  first = if course.far_ledge is some(ledge) { ledge.left + 70.0 } else { course.stand.x }
+  (mule.position.x + mule.velocity.x * 0.25).clamp(first, course.next_stand.x)
+}
+
+// The box hangs from the village's ring. The mule waits on the path, or swings if there isn't one.
+pub fn dangle(from: Pair, course: Course, ticks: Int) -> Pair {
+  ring = course.ring else panic("the box is dangling at a stage that has no ring")
+  share = share_of(ticks, settle_ticks)
+  if course.far_ledge is not none {
+    swinging = swing(ring, ticks)
+    return Pair {
+      mule: blend(from.mule, swinging.mule, share),
+      box: blend(from.box, swinging.box, share),
+    }
+  }
+
+  seconds = F64(ticks) * tick_seconds
+  sway = 0.7 * (seconds * 6.0).sin() / (1.0 + 3.0 * seconds * seconds)
+  Pair {
+    mule: hop(from.mule, foothold_for(from.mule, course), share),
+    box: blend(from.box, hanging(ring, box_drop, sway), share_of(ticks, 30)),
+  }
+}
+
+// The mule swings under the ring. When it's let go, the springy pole flicks the box after it.
+pub fn swing(ring: Vector, ticks: Int) -> Pair {
+  cycle = tau * F64(ticks % swing_ticks) / F64(swing_ticks)
+  angle = -swing_radians * cycle.cos()
+  spin = swing_radians * cycle.sin() * tau / (F64(swing_ticks) * tick_seconds)
+
+  var box = hanging(ring, box_drop, angle)
+  var mule = hanging(box.position, mule_drop, angle)
+  mule.velocity = Vector(mule_drop * spin, 0.0).turned(-angle)
+  box.velocity = mule.velocity * 1.4
+  Pair { mule, box }
+}
+
+fn hanging(from: Vector, drop: F64, angle: F64) -> Body {
+  Body { position: from + Vector(0.0, drop).turned(-angle), turn: -angle }
+}
+
+// An arc that clears the ground between, and sets the mule upright on the ground at `x`.
+fn hop(mule: Body, x: F64, share: F64) -> Body {
+  (start, end) = (mule.position, ground_at(x) - Vector(0.0, mule_radius))
+  summit = land.summit_between(min(start.x, x), max(start.x, x)) - mule_radius
+  climb = max(0.0, (start.y + end.y) / 2.0 - summit)
+  lift = 1.3 * climb + max(0.0, (start.x - x).abs() - 250.0) * 0.2
+
+  along = eased(share)
+  position = start.toward(end, along) - Vector(0.0, lift * 4.0 * along * (1.0 - along))
+  Body {
+    position: kept_above_ground(position, mule_radius * along),
+    velocity: (end - start) * 2.0 * (1.0 - share),
+    turn: unwound(mule.turn) * (1.0 - along),
+  }
+}
+
+// The box overshoots the saddle a little before it settles there.
+fn with_box_snapping_home(mule: Body, from: Pair, share: F64) -> Pair {
+  left = (1.0 - share).powi(3) * (share * 2.5 * pi).cos()
+  home = mule.position + saddle.turned(mule.turn)
+  away = from.box.position - (from.mule.position + saddle.turned(from.mule.turn))
+  position = kept_above_ground(home + away * left, box_radius)
+  Pair {
+    mule,
+    box: Body { position, turn: mule.turn + unwound(from.box.turn - from.mule.turn) * left },
+  }
+}
+
+fn kept_above_ground(position: Vector, clearance: F64) -> Vector {
+  Vector(position.x, min(position.y, ground_at(position.x).y - clearance))
+}
+
+fn blend(from: Body, to: Body, share: F64) -> Body {
+  Body {
+    position: from.position.toward(to.position, eased(share)),
+    velocity: to.velocity,
+    turn: unwound(from.turn) * (1.0 - eased(share)) + to.turn * eased(share),
+  }
+}
+
+fn share_of(ticks: Int, total: Int) -> F64 { min(F64(ticks) / F64(total), 1.0) }
+
+fn eased(share: F64) -> F64 { share * (2.0 - share) }
