@@ -54,7 +54,7 @@ pub fn survey_of(stage: Stage) -> Survey {
       ],
       ring: (620, 330),
       far_edge: 1250,
-      sure_aim: Aim(42, 72),
+      sure_aim: Aim(33, 74),
     }
     :stair => Survey {
       ground: [
@@ -83,7 +83,7 @@ pub fn survey_of(stage: Stage) -> Survey {
       ],
       ring: (900, 500),
       far_edge: 1620,
-      sure_aim: Aim(43, 100),
+      sure_aim: Aim(37, 100),
     }
     :icefall => Survey {
       ground: [

@@ -1,0 +1,159 @@
+// The journey from one moment to the next. Its fields can be changed only by the methods here.
+import ./aim { Aim }
+import ./flight { Flight, Outcome }
+import ./land { Course, course_of }
+import ./moves
+import ./pair { Pair }
+import ./progress { Progress }
+import ./route { box_kg }
+
+// The first voter waits for the box to hang still, and then they come up one at a time.
+const opening_ticks = 90
+const ticks_per_voter = 84
+
+// `from` is the pose in which the phase began.
+pub type Phase =
+  | ready
+  | flying(Flight)
+  | dangling(from: Pair)
+  | rebounding(from: Pair)
+  | plodding(from: Pair, foothold: F64)
+
+pub type Game {
+  pub readonly progress: Progress,
+  pub readonly phase: Phase = :ready,
+  // The ticks since the phase began.
+  pub readonly ticks: Int = 0,
+  // The misses at this stage.
+  pub readonly misses: Int = 0,
+}
+
+// Takes up a journey. If a village was partway through voting, the box is back on its ring.
+pub fn Game.new(progress: Progress) -> Game {
+  claim result.progress == progress
+
+  voted = progress.voted_at(progress.stage)
+  if voted == 0 { return Game { progress } }
+  course = course_of(progress.stage)
+  Game {
+    progress,
+    phase: :dangling(Pair.standing_at(course.stand)),
+    ticks: ticks_until_ballot(voted),
+  }
+}
+
+fn ticks_until_ballot(number: Int) -> Int { opening_ticks + number * ticks_per_voter }
+
+pub fn Game.course(self) -> read Course { course_of(@progress.stage) }
+
+pub fn Game.is_delivered(self) -> Bool { @phase is :ready and @progress.stage == :hall }
+pub fn Game.can_throw(self) -> Bool { @phase is :ready and @progress.stage != :hall }
+
+pub fn Game.throw(edit self, aim: Aim) {
+  claim @progress == old @progress
+  claim if not old @can_throw() { identical(self, old self) }
+
+  if @can_throw() { @begin(:flying(Flight(@progress, aim))) }
+}
+
+// The flight that letting go of a ring over a gorge would start, if that's allowed now.
+pub fn Game.release(self) -> Flight? {
+  if @phase is not :dangling(_) or @progress.has_voters_waiting() { return none }
+  if @course().far_ledge is none or @ticks < opening_ticks { return none }
+  pair = moves.swing(try @course().ring, @ticks)
+  Flight { stage: @progress.stage, box_kg: box_kg(@progress.ballots), pair, target: :far_ledge }
+}
+
+pub fn Game.let_go(edit self) {
+  claim @progress == old @progress
+
+  // The box can't be snatched away from someone who is waiting to vote.
+  claim if old @progress.has_voters_waiting() { identical(self, old self) }
+
+  if @release() is some(flight) { @begin(:flying(flight)) }
+}
+
+pub fn Game.tick(edit self) {
+  // No ballot is ever lost, and one is added only while the box is at a village's ring.
+  claim old @progress.ballots <= @progress.ballots <= old @progress.ballots + 1
+  claim if old @phase is not :dangling(_) { @progress.ballots == old @progress.ballots }
+
+  // No stage is skipped, or has to be done again.
+  claim @progress.stage == old @progress.stage or @progress.stage == (old @progress.stage).next()
+
+  // A miss costs nothing, and soon leads to another throw from the same ledge.
+  claim if @phase is :rebounding(_) or old @phase is :rebounding(_) { @progress == old @progress }
+  claim if old @phase is :rebounding(_) {
+    @phase is :ready or (@phase is :rebounding(_) and old @ticks < @ticks < moves.rebound_ticks)
+  }
+
+  @ticks += 1
+  match edit @phase {
+    :ready => {}
+    :flying(flight) => if flight.tick() is some(outcome) { @end_flight(copy flight.pair, outcome) }
+    :dangling(_) => @hold_poll()
+    :rebounding(_) => if @ticks >= moves.rebound_ticks { @begin(:ready) }
+    :plodding(_, foothold) => if moves.is_plod_over(
+      foothold,
+      course_of(@progress.stage).stand,
+      @ticks,
+    ) {
+      @begin(:ready)
+    }
+  }
+}
+
+fn Game.begin(edit self, take phase: Phase) {
+  @phase = phase
+  @ticks = 0
+}
+
+fn Game.end_flight(edit self, pair: Pair, outcome: Outcome) {
+  match outcome {
+    :caught => @begin(:dangling(pair))
+    :landed => @set_off(pair)
+    :missed => {
+      @misses += 1
+      @begin(:rebounding(pair))
+    }
+  }
+}
+
+fn Game.hold_poll(edit self) {
+  if @ticks < ticks_until_ballot(@progress.voted_at(@progress.stage) + 1) { return }
+  if @progress.has_voters_waiting() {
+    @progress.take_ballot()
+  } else if @course().far_ledge is none {
+    @set_off(@pose())
+  }
+}
+
+fn Game.set_off(edit self, from: Pair) {
+  @begin(:plodding(from, moves.foothold_for(from.mule, @course())))
+  @progress.move_on()
+  @misses = 0
+}
+
+// Where the mule and the box are now.
+pub fn Game.pose(self) -> Pair {
+  claim if @phase is :ready {
+    identical(result, Pair.standing_at(course_of(@progress.stage).stand))
+  }
+
+  course = @course()
+  match @phase {
+    :ready => Pair.standing_at(course.stand)
+    :flying(flight) => flight.pair
+    :dangling(from) => moves.dangle(from, course, @ticks)
+    :rebounding(from) => moves.rebound(from, course.stand, @ticks)
+    :plodding(from, foothold) => moves.plod(from, foothold, course.stand, @ticks)
+  }
+}
+
+// How far this stage's line has moved, in voters. It passes each whole number as a ballot goes in.
+pub fn Game.line_moved(self) -> F64 {
+  voted = F64(@progress.voted_at(@progress.stage))
+  moved = F64(@ticks - opening_ticks) / F64(ticks_per_voter)
+  if @phase is :dangling(_) and moved >= voted { return moved }
+  if @progress.has_voters_waiting() { voted } else { F64.infinity() }
+}

@@ -1,0 +1,101 @@
+import ./flight { longest_flight }
+import ./route { Stage }
+
+// Runs the game until the player has something to do.
+fn run_on(edit game: Game) {
+  for _ in 0..longest_flight + 3000 {
+    if game.phase is :ready or game.release() is not none { return }
+    game.tick()
+  }
+
+  panic("the game is stuck")
+}
+
+fn throw_surely(edit game: Game) {
+  game.throw(game.course().sure_aim else panic("the stage has no throw"))
+  run_on(edit game)
+}
+
+fn would_land(game: Game) -> Bool {
+  var flight = game.release() else return false
+  flight.finish() == :landed
+}
+
+fn play_to_the_end(edit game: Game) {
+  for _ in 0..10 * moves.swing_ticks {
+    run_on(edit game)
+    if game.is_delivered() { return }
+    if game.can_throw() {
+      throw_surely(edit game)
+    } else if would_land(game) {
+      game.let_go()
+    } else {
+      game.tick()
+    }
+  }
+}
+
+type Step = throw(Aim) | throw_well | let_go | wait(u8) | reload
+
+test "whatever a player has done, all 49 ballots can still be delivered" (
+  stage: Stage,
+  steps: List<Step>,
+) {
+  set_time_limit(120s)
+  var game = Game(Progress(stage))
+  for step in steps {
+    match step {
+      :throw(aim) => game.throw(aim)
+      :throw_well => if game.course().sure_aim is some(aim) { game.throw(aim) }
+      :let_go => game.let_go()
+      :wait(time) => for _ in 0..Int(time) * 5 { game.tick() }
+      :reload => game = Game(game.progress)
+    }
+
+    expect game.pose().mule.position.length().is_finite()
+  }
+
+  play_to_the_end(edit game)
+  expect game.is_delivered() and game.progress.ballots == 49
+}
+
+test "a village votes, and the mule plods on to the next" {
+  var game = Game(Progress(:apricot_terrace))
+  throw_surely(edit game)
+  expect game.can_throw() and game.progress.stage == :millstone and game.progress.ballots == 3
+}
+
+test "a throw into the gorge changes nothing but the count of misses" {
+  var game = Game(Progress(:gorge))
+  before = game.pose()
+  game.throw(Aim(30, 55))
+  run_on(edit game)
+  expect game.pose() == before and game.progress == Progress(:gorge) and game.misses == 1
+}
+
+test "each swing gives over a third of a second in which to let go" {
+  var game = Game(Progress(each(Stage.swallows_eave, Stage.last_barley)))
+  throw_surely(edit game)
+  var run = 0, longest = 0
+  for _ in 0..2 * moves.swing_ticks {
+    run = if would_land(game) { run + 1 } else { 0 }
+    longest = max(longest, run)
+    game.tick()
+  }
+
+  expect longest > 40
+}
+
+test "after a missed swing, the heavier box still reaches the ring, and nobody votes again" {
+  stage = each(Stage.swallows_eave, Stage.last_barley)
+  var game = Game(Progress(stage))
+  throw_surely(edit game)
+  voted = copy game.progress
+  while would_land(game) { game.tick() }
+  game.let_go()
+  run_on(edit game)
+  expect game.can_throw() and game.progress == voted
+
+  throw_surely(edit game)
+  expect game.release() is not none and game.progress == voted
+}
