@@ -1,0 +1,20 @@
+// Puts the whole picture together, from the back to the front.
+import browser
+import ../camera { Camera }
+import ../rules/vector { Vector }
+import ./backdrop { Backdrop }
+import ./ink { Pen }
+import ./scenery { Scenery }
+
+// The parts that are painted ahead of time, for a canvas of one size.
+pub type Picture { pub readonly pixels: Vector, backdrop: Backdrop, scenery: Scenery }
+
+pub fn Picture.new(pixels: Vector) -> Picture {
+  Picture { pixels, backdrop: Backdrop(pixels), scenery: Scenery(pixels) }
+}
+
+pub fn Picture.draw(edit self, pen: Pen, camera: Camera, seconds: F64) {
+  ink.round_the_nib(pen)
+  @backdrop.draw(pen, camera, seconds)
+  @scenery.draw(pen, camera, @pixels)
+}

@@ -1,0 +1,77 @@
+// Which part of the mountains is shown.
+import ./area { Area }
+import ./rules/game { Game }
+import ./rules/land { Course }
+import ./rules/pair { Pair }
+import ./rules/vector { Vector }
+
+// At least `extent` is shown around `center`, whatever the shape of the window.
+pub data Camera { center: Vector, extent: Vector }
+
+// The view that suits what's happening.
+pub fn Camera.new(game: Game) -> Camera {
+  area = Area.around(points_to_show(game)).grown(Vector(250.0, 130.0))
+  Camera { center: area.center(), extent: area.extent() }
+}
+
+pub fn Camera.follow(edit self, game: Game, seconds: F64) {
+  wanted = Camera(game)
+  share = 1.0 - (-3.5 * seconds).exp()
+  @center = @center.toward(wanted.center, share)
+  @extent = @extent.toward(wanted.extent, share)
+}
+
+pub fn Camera.scale(self, screen: Vector) -> F64 { min(screen.x / @extent.x, screen.y / @extent.y) }
+
+pub fn Camera.to_screen(self, point: Vector, screen: Vector) -> Vector {
+  (point - @center) * @scale(screen) + screen / 2.0
+}
+
+pub fn Camera.shown(self, screen: Vector) -> Area {
+  Area.around([@center]).grown(screen / (2.0 * @scale(screen)))
+}
+
+fn points_to_show(game: Game) -> List<Vector> {
+  (course, pair) = (game.course(), game.pose())
+  mule = pair.mule.position
+  if game.progress.stage == :hall {
+    return [mule, course.stand + Vector(700.0, -380.0), course.stand]
+  }
+
+  // The last flight is too long to show at once.
+  if game.progress.stage == :descent and game.phase is not :plodding(_, _) {
+    middle = Area.around(ahead_of(pair)).center()
+    return [middle - Vector(350.0, 450.0), middle + Vector(900.0, 450.0)]
+  }
+
+  match game.phase {
+    :plodding(_, _) => [mule + Vector(-200.0, 70.0), mule + Vector(500.0, -380.0)]
+    :dangling(_) if course.ring is some(ring) and course.far_ledge is none => [
+      ring + Vector(0.0, 90.0),
+      ring + Vector(330.0, -70.0),
+    ]
+    :dangling(_) if course.ring is some(ring) and game.progress.has_voters_waiting() => [
+      ring + Vector(-130.0, 280.0),
+      ring + Vector(330.0, -30.0),
+    ]
+    else => landmarks(course) + ahead_of(pair)
+  }
+}
+
+// The camera lags, so it looks at where the pair are about to be.
+fn ahead_of(pair: Pair) -> List<Vector> {
+  lead = (pair.mule.velocity + pair.box.velocity) * 0.12
+  [pair.mule.position + lead, pair.box.position + lead]
+}
+
+fn landmarks(course: Course) -> List<Vector> {
+  var points: List<Vector> = [course.stand + Vector(-60.0, 20.0), course.stand - Vector(0.0, 340.0)]
+  if course.ring is some(ring) { points.push(ring + Vector(300.0, -40.0)) }
+  if course.far_ledge is some(ledge) {
+    points.push(course.stand + Vector(0.0, 170.0))
+    points.push(Vector(ledge.left + 200.0, ledge.y - 120.0))
+    points.extend(course.ground.filter(point => point.y < ledge.y))
+  }
+
+  points
+}

@@ -1,0 +1,21 @@
+import ./rules/progress { Progress }
+import ./rules/route { Stage }
+
+fn is_shown(point: Vector, camera: Camera, screen: Vector) -> Bool {
+  at = camera.to_screen(point, screen)
+  0.0 < at.x < screen.x and 0.0 < at.y < screen.y
+}
+
+test "the pair and the ring stay in view throughout a good throw, on any shape of screen" {
+  screen = each(Vector(1400.0, 500.0), Vector(370.0, 560.0))
+  var game = Game(Progress(Stage.all[each(0..Int(Stage.hall))]))
+  var camera = Camera(game)
+  game.throw(game.course().sure_aim else panic("the stage has no throw"))
+  while game.phase is :flying(_) {
+    expect is_shown(game.pose().mule.position, camera, screen)
+    expect is_shown(game.pose().box.position, camera, screen)
+    if game.course().ring is some(ring) { expect is_shown(ring, camera, screen) }
+    game.tick()
+    camera.follow(game, 1.0 / 120.0)
+  }
+}

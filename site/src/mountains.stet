@@ -1,0 +1,42 @@
+// The canvas, and the loop that redraws it.
+import browser
+import ./art/picture { Picture }
+import ./camera { Camera }
+import ./play
+import ./rules/vector { Vector }
+
+// A larger canvas than this costs more time than it adds sharpness.
+const most_pixels = 3_500_000.0
+
+pub view Mountains() {
+  <canvas role="img" aria-label="The mountains" on.mount={await animate(element)}></canvas>
+}
+
+fn animate(canvas: HTMLCanvasElement) {
+  pen = canvas.get_context("2d") else return
+  var last_frame = await Window.next_frame()
+  var camera = Camera(play.game), picture = fit(canvas)
+  loop {
+    now = await Window.next_frame()
+
+    // A hidden tab gets no frames, so a long gap counts as a short one.
+    seconds = min(now - last_frame, 250.0) / 1000.0
+    last_frame = now
+    camera.follow(play.game, seconds)
+    if pixels_for(canvas) != picture.pixels { picture = fit(canvas) }
+    picture.draw(pen, camera, now / 1000.0)
+  }
+}
+
+fn pixels_for(canvas: HTMLCanvasElement) -> Vector {
+  (width, height) = (F64(max(canvas.client_width, 100)), F64(max(canvas.client_height, 100)))
+  density = min(window.device_pixel_ratio, (most_pixels / (width * height)).sqrt())
+  Vector((width * density).round(), (height * density).round())
+}
+
+fn fit(canvas: HTMLCanvasElement) -> Picture {
+  pixels = pixels_for(canvas)
+  canvas.width = pixels.x
+  canvas.height = pixels.y
+  Picture(pixels)
+}
