@@ -24,7 +24,7 @@ fn animate(canvas: HTMLCanvasElement) {
     last_frame = now
     camera.follow(play.game, seconds)
     if pixels_for(canvas) != picture.pixels { picture = fit(canvas) }
-    picture.draw(pen, camera, now / 1000.0)
+    picture.draw(pen, play.game, camera, now / 1000.0)
   }
 }
 

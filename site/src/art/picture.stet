@@ -1,9 +1,11 @@
 // Puts the whole picture together, from the back to the front.
 import browser
 import ../camera { Camera }
+import ../rules/game { Game }
 import ../rules/vector { Vector }
 import ./backdrop { Backdrop }
 import ./ink { Pen }
+import ./load
 import ./scenery { Scenery }
 
 // The parts that are painted ahead of time, for a canvas of one size.
@@ -13,8 +15,11 @@ pub fn Picture.new(pixels: Vector) -> Picture {
   Picture { pixels, backdrop: Backdrop(pixels), scenery: Scenery(pixels) }
 }
 
-pub fn Picture.draw(edit self, pen: Pen, camera: Camera, seconds: F64) {
+pub fn Picture.draw(edit self, pen: Pen, game: Game, camera: Camera, seconds: F64) {
   ink.round_the_nib(pen)
   @backdrop.draw(pen, camera, seconds)
   @scenery.draw(pen, camera, @pixels)
+  ink.placed(pen, camera.to_screen(Vector {}, @pixels), () => {
+    load.draw_pair(pen, game.pose(), game.progress.ballots, seconds)
+  }, size: camera.scale(@pixels))
 }
