@@ -71,4 +71,30 @@ canvas {
   position: absolute;
   width: 100%;
   height: 100%;
+  cursor: grab;
+  outline: none;
+  touch-action: none;
+  user-select: none;
+}
+
+canvas:active {
+  cursor: grabbing;
+}
+
+.throws {
+  margin: 0;
+  font-style: italic;
+}
+
+.aim {
+  position: absolute;
+  top: 12px;
+  left: 50%;
+  padding: 2px 14px;
+  font-size: 1.15rem;
+  font-weight: 700;
+  background: var(--paper);
+  border: 3px double var(--black);
+  translate: -50%;
+  pointer-events: none;
 }

@@ -9,7 +9,17 @@ import ./rules/vector { Vector }
 const most_pixels = 3_500_000.0
 
 pub view Mountains() {
-  <canvas role="img" aria-label="The mountains" on.mount={await animate(element)}></canvas>
+  <canvas
+    id="mountains"
+    tabindex="0"
+    role="application"
+    aria-label="A mule and a ballot box in the mountains. Aim with the arrow keys, and throw with Space."
+    on.pointerdown={play.press(event)}
+    on.pointermove={play.pull(event)}
+    on.pointerup={play.lift(event)}
+    on.pointercancel={play.relax()}
+    on.mount={await animate(element)}
+  ></canvas>
 }
 
 fn animate(canvas: HTMLCanvasElement) {
@@ -22,9 +32,10 @@ fn animate(canvas: HTMLCanvasElement) {
     // A hidden tab gets no frames, so a long gap counts as a short one.
     seconds = min(now - last_frame, 250.0) / 1000.0
     last_frame = now
+    play.advance(seconds)
     camera.follow(play.game, seconds)
     if pixels_for(canvas) != picture.pixels { picture = fit(canvas) }
-    picture.draw(pen, play.game, camera, now / 1000.0)
+    picture.draw(pen, play.game, play.aim, camera, now / 1000.0)
   }
 }
 

@@ -1,5 +1,117 @@
-// The state of the game that's being played.
+// The state of the game that's being played, and what a player can do to it.
+import ./rules/aim { Aim }
 import ./rules/game { Game }
+import ./rules/pair { tick_seconds }
 import ./rules/progress { Progress }
+import ./rules/vector { Vector }
+
+data Drag { pointer: Int, origin: Vector }
 
 pub var game = Game(Progress(:apricot_terrace))
+pub var throws = 0
+
+// How the box is pulled back, if it is.
+pub var aim: Aim? = none
+
+var last_aim = Aim(45, 80)
+var drag: Drag? = none
+var is_hurrying = false
+var unspent_seconds = 0.0
+
+pub fn advance(seconds: F64) {
+  if @game.phase is :ready { return }
+  @unspent_seconds += seconds * pace()
+  while @unspent_seconds >= tick_seconds {
+    @unspent_seconds -= tick_seconds
+    @game.tick()
+  }
+}
+
+// Flights are slowed a little so that they can be enjoyed, and a swing can't be hurried.
+fn pace() -> F64 {
+  if @game.phase is :flying(_) { return 0.8 }
+  if @is_hurrying and @game.release() is none { 3.0 } else { 1.0 }
+}
+
+fn throw() {
+  chosen = @aim else return
+  @game.throw(chosen)
+  @last_aim = chosen
+  @throws += 1
+  relax()
+}
+
+// Drops whatever the player was in the middle of.
+pub fn relax() {
+  @aim = none
+  @drag = none
+  @is_hurrying = false
+}
+
+// A key or a button that's let go in another window is never reported.
+task relax_on_leaving {
+  loop {
+    await Window.wait_for(["blur"])
+    relax()
+  }
+}
+
+fn let_go_or_hurry() {
+  if @game.release() is none { @is_hurrying = true } else { @game.let_go() }
+}
+
+pub fn press(event: PointerEvent) {
+  if event.button != 0 or @drag is not none { return }
+  if not @game.can_throw() { return let_go_or_hurry() }
+  @drag = Drag { pointer: event.id, origin: Vector(event.x, event.y) }
+  @aim = none
+}
+
+pub fn pull(event: PointerEvent) {
+  held = @drag else return
+  if held.pointer != event.id { return }
+  full_pull = (event.width / 4.0).clamp(80.0, 150.0)
+  @aim = Aim.from_pull((Vector(event.x, event.y) - held.origin) / full_pull)
+}
+
+pub fn lift(event: PointerEvent) {
+  if @drag is some(drag) and drag.pointer == event.id {
+    throw()
+    @drag = none
+  }
+
+  @is_hurrying = false
+}
+
+pub fn key_down(event: KeyEvent) {
+  if event.ctrl or event.alt or event.meta { return }
+  match event.key {
+    "ArrowUp" => nudge(1, 0)
+    "ArrowDown" => nudge(-1, 0)
+    "ArrowRight" => nudge(0, 2)
+    "ArrowLeft" => nudge(0, -2)
+    " " => if not event.repeat { press_space() }
+    "Escape" => relax()
+    else => return
+  }
+
+  event.prevent_default()
+}
+
+pub fn key_up(event: KeyEvent) {
+  if event.key == " " { @is_hurrying = false }
+}
+
+fn press_space() {
+  if not @game.can_throw() { return let_go_or_hurry() }
+  if @aim is none { nudge(0, 0) } else { throw() }
+}
+
+fn nudge(degrees: Int, strength: Int) {
+  if not @game.can_throw() { return }
+  from = @aim else @last_aim
+  @aim = Aim(from.degrees + degrees, from.strength + strength)
+
+  // If a button kept the focus, Space would press it.
+  Window.focus("mountains")
+}

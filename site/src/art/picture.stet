@@ -1,9 +1,12 @@
 // Puts the whole picture together, from the back to the front.
 import browser
 import ../camera { Camera }
+import ../rules/aim { Aim }
 import ../rules/game { Game }
+import ../rules/pair { Pair }
 import ../rules/vector { Vector }
 import ./backdrop { Backdrop }
+import ./guides
 import ./ink { Pen }
 import ./load
 import ./scenery { Scenery }
@@ -15,11 +18,13 @@ pub fn Picture.new(pixels: Vector) -> Picture {
   Picture { pixels, backdrop: Backdrop(pixels), scenery: Scenery(pixels) }
 }
 
-pub fn Picture.draw(edit self, pen: Pen, game: Game, camera: Camera, seconds: F64) {
+pub fn Picture.draw(edit self, pen: Pen, game: Game, aim: Aim?, camera: Camera, seconds: F64) {
   ink.round_the_nib(pen)
   @backdrop.draw(pen, camera, seconds)
   @scenery.draw(pen, camera, @pixels)
   ink.placed(pen, camera.to_screen(Vector {}, @pixels), () => {
-    load.draw_pair(pen, game.pose(), game.progress.ballots, seconds)
+    guides.draw(pen, game, aim)
+    pair = if aim is some(pull) { Pair.flung_from(game.course().stand, pull) } else { game.pose() }
+    load.draw_pair(pen, pair, game.progress.ballots, seconds)
   }, size: camera.scale(@pixels))
 }

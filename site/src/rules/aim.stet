@@ -22,6 +22,8 @@ pub fn Aim.from_pull(pull: Vector) -> Aim? {
   Aim(downward.atan2(0.0 - pull.x).to_degrees().round().to_int_clamped(0, 180), strength)
 }
 
+pub fn Aim.label(self) -> Text { "{@degrees}° at {@strength}%" }
+
 // The direction of the throw, with a length of 1 at full strength.
 pub fn Aim.heading(self) -> Vector {
   Vector(F64(@strength) / 100.0, 0.0).turned(-F64(@degrees).to_radians())

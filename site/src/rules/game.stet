@@ -49,6 +49,13 @@ pub fn Game.course(self) -> read Course { course_of(@progress.stage) }
 pub fn Game.is_delivered(self) -> Bool { @phase is :ready and @progress.stage == :hall }
 pub fn Game.can_throw(self) -> Bool { @phase is :ready and @progress.stage != :hall }
 
+// A throw that works is offered after two misses. The last flight is so close that it's offered at
+// once.
+pub fn Game.hint(self) -> Aim? {
+  is_wanted = @misses >= 2 or @progress.stage == :descent
+  if @can_throw() and is_wanted { @course().sure_aim } else { none }
+}
+
 pub fn Game.throw(edit self, aim: Aim) {
   claim @progress == old @progress
   claim if not old @can_throw() { identical(self, old self) }

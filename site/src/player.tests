@@ -1,0 +1,26 @@
+// The things that a person does, for the page tests to share.
+import test_tabs { BrowserTab, css, open_blank_tab, wait }
+
+// The game moves in fixed ticks, so it plays the same at a frame rate that's quick to test.
+pub fn open_game() -> BrowserTab {
+  tab = open_blank_tab()
+  tab.resize(1000, 640)
+  tab.set_frame_rate(4)
+  tab.visit("/")
+  wait(600ms)
+  tab
+}
+
+pub fn pull_back(tab: BrowserTab, degrees: Int, strength: Int) {
+  (angle, length) = (F64(degrees).to_radians(), 1.5 * F64(strength))
+  tab.point_at(css("canvas"), 400.0, 150.0)
+  tab.pointer_down()
+  tab.point_at(css("canvas"), 400.0 - length * angle.cos(), 150.0 + length * angle.sin())
+}
+
+pub fn fling(tab: BrowserTab, degrees: Int, strength: Int) {
+  pull_back(tab, degrees, strength)
+  tab.pointer_up()
+}
+
+pub fn text_of(tab: BrowserTab, selector: Str) -> Text { tab.texts(css(selector)).join(" | ") }
