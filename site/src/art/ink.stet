@@ -24,6 +24,7 @@ pub fn blank_sheet(width: F64, height: F64, resolution: F64) -> Pen {
   canvas.height = (height * resolution).ceil()
   pen = canvas.get_context("2d") else panic("the browser has no 2D canvas")
   pen.scale(resolution, resolution)
+  pen.image_smoothing_quality = :medium
   round_the_nib(pen)
   pen
 }

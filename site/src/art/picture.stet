@@ -6,16 +6,24 @@ import ../rules/game { Game }
 import ../rules/pair { Pair }
 import ../rules/vector { Vector }
 import ./backdrop { Backdrop }
+import ./border
+import ./flowers { Trusses }
 import ./guides
 import ./ink { Pen }
 import ./load
 import ./scenery { Scenery }
 
 // The parts that are painted ahead of time, for a canvas of one size.
-pub type Picture { pub readonly pixels: Vector, backdrop: Backdrop, scenery: Scenery }
+pub type Picture { pub readonly pixels: Vector, backdrop: Backdrop, scenery: Scenery, border: Pen }
 
 pub fn Picture.new(pixels: Vector) -> Picture {
-  Picture { pixels, backdrop: Backdrop(pixels), scenery: Scenery(pixels) }
+  trusses = Trusses()
+  Picture {
+    pixels,
+    backdrop: Backdrop(pixels),
+    border: border.paint(pixels, trusses),
+    scenery: Scenery(pixels, trusses),
+  }
 }
 
 pub fn Picture.draw(edit self, pen: Pen, game: Game, aim: Aim?, camera: Camera, seconds: F64) {
@@ -27,4 +35,6 @@ pub fn Picture.draw(edit self, pen: Pen, game: Game, aim: Aim?, camera: Camera, 
     pair = if aim is some(pull) { Pair.flung_from(game.course().stand, pull) } else { game.pose() }
     load.draw_pair(pen, pair, game.progress.ballots, seconds)
   }, size: camera.scale(@pixels))
+
+  pen.draw_image(@border.canvas, 0, 0)
 }

@@ -37,7 +37,7 @@ pub fn draw_ground(pen: Pen, area: Area) {
 }
 
 // Evenly spaced numbers that cover a span, and fall in the same places for any span.
-fn steps(from: F64, to: F64, step: F64) -> List<F64> {
+pub fn steps(from: F64, to: F64, step: F64) -> List<F64> {
   first = (from / step).floor()
   List.filled_by(((to - from) / step).to_int_clamped(0, 9999) + 3, i => (first + F64(i)) * step)
 }

@@ -4,16 +4,18 @@ import browser
 import ../area { Area }
 import ../camera { Camera }
 import ../rules/vector { Vector }
+import ./flowers { Trusses }
 import ./ink { Pen }
+import ./plants
 import ./rock
 
 const tile_size = 384.0
 
-pub type Scenery { resolution: F64, tiles: Map<(Int, Int), Pen> = Map() }
+pub type Scenery { trusses: Trusses, resolution: F64, tiles: Map<(Int, Int), Pen> = Map() }
 
-pub fn Scenery.new(pixels: Vector) -> Scenery {
+pub fn Scenery.new(pixels: Vector, take trusses: Trusses) -> Scenery {
   // Steps of a quarter make a tile a whole number of pixels.
-  Scenery { resolution: ((pixels.x / 200.0).round() / 4.0).clamp(1.0, 2.5) }
+  Scenery { trusses, resolution: ((pixels.x / 200.0).round() / 4.0).clamp(1.0, 2.5) }
 }
 
 // The pen has to be measuring in the canvas's own pixels, so that tiles can meet without a seam.
@@ -45,6 +47,8 @@ fn area_of(place: (Int, Int)) -> Area {
 fn Scenery.paint(self, area: Area) -> Pen {
   pen = ink.blank_sheet(tile_size, tile_size, @resolution)
   pen.translate(-area.left, -area.top)
+  plants.draw_behind_path(pen, @trusses, area)
   rock.draw_ground(pen, area)
+  plants.draw_before_path(pen, @trusses, area)
   pen
 }

@@ -70,8 +70,6 @@ fn is_on_far_ledge(course: Course, touches: Touches, kg: Int) -> Bool {
   kg > mule_kg and touches.box is some(point) and ledge.has(point)
 }
 
-// Every gorge has a springy thicket of rhododendrons at the bottom.
 fn is_in_thicket(course: Course, pair: Pair) -> Bool {
-  top = max(course.stand.y, course.next_stand.y) + 230.0
-  max(pair.mule.position.y, pair.box.position.y) > top
+  max(pair.mule.position.y, pair.box.position.y) > course.thicket_top()
 }

@@ -54,6 +54,9 @@ fn placed(stand: Vector, point: (Int, Int)) -> Vector {
 
 pub fn course_of(stage: Stage) -> read Course { courses[Int(stage)] }
 
+// Every gorge has a springy thicket of rhododendrons at the bottom.
+pub fn Course.thicket_top(self) -> F64 { max(@stand.y, @next_stand.y) + 230.0 }
+
 // The position in `outline` of the point that ends the stretch of ground at x.
 fn stretch_at(x: F64) -> Int {
   outline.partition_point(point => point.x < x).clamp(1, outline.size - 1)
