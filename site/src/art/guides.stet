@@ -1,15 +1,18 @@
-// The dotted lines that help a player to aim. Each is traced by flying the real flight.
+// The marks that help a player to aim. Each dotted line is traced by flying the real flight.
+import browser
 import ../rules/aim { Aim }
-import ../rules/flight { Flight }
+import ../rules/flight { Flight, ring_reach }
 import ../rules/game { Game }
-import ../rules/pair { Body, Pair }
+import ../rules/pair { Body, Pair, box_radius }
+import ../rules/vector { Vector }
 import ./ink { Pen }
 
 // Only the start of a throw is shown, so the rest is left to judgment.
 const preview_ticks = 66
 const hint_ticks = 200
 
-pub fn draw(pen: Pen, game: Game, aim: Aim?) {
+pub fn draw(pen: Pen, game: Game, aim: Aim?, seconds: F64) {
+  draw_targets(pen, game, seconds)
   if game.hint() is some(hint) {
     draw_trail(pen, Flight(game.progress, hint), hint_ticks, ink.gold, pair => pair.box)
   }
@@ -23,6 +26,39 @@ pub fn draw(pen: Pen, game: Game, aim: Aim?) {
     color = if game.misses > 0 and trial.finish() == :landed { ink.gold } else { ink.crimson }
     draw_trail(pen, flight, preview_ticks, color, pair => pair.mule)
   }
+}
+
+fn draw_targets(pen: Pen, game: Game, seconds: F64) {
+  course = game.course()
+  if course.far_ledge is some(ledge) {
+    ink.placed(pen, Vector(ledge.left + 40.0, ledge.y), () => draw_pennant(pen, seconds))
+  }
+
+  ring = course.ring else return
+  if game.phase is not :dangling(_) {
+    ink.placed(pen, ring, () => draw_rosette(pen), turn: seconds * 0.3)
+  }
+
+  ink.rod(pen, ink.circle(ring, 19.0), 5.0, ink.gold)
+}
+
+// It marks how near the box has to come.
+fn draw_rosette(pen: Pen) {
+  halo = ink.circle(Vector {}, ring_reach - box_radius / 2.0)
+  ink.fill(pen, halo, "rgb(255 240 180 / 0.55)")
+  pen.set_line_dash([9.0, 9.85])
+  ink.stroke(pen, halo, 3.0, color: ink.crimson)
+}
+
+fn draw_pennant(pen: Pen, seconds: F64) {
+  ripple = 7.0 * (seconds * 3.0).sin()
+  ink.shape(
+    pen,
+    "M0 -150q45 {ripple} 90 0t90 0l-18 22l18 22q-45 {-ripple} -90 0t-90 0Z",
+    ink.crimson,
+  )
+  ink.letter(pen, "LAND HERE", Vector(82.0, -127.0), 21.0, color: ink.paper)
+  ink.rod(pen, Path2D("M0 0V-158"), 4.0, ink.gold)
 }
 
 fn draw_trail(pen: Pen, take flight: Flight, ticks: Int, color: Str, traced: fn(Pair) -> Body) {

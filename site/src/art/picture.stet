@@ -31,7 +31,7 @@ pub fn Picture.draw(edit self, pen: Pen, game: Game, aim: Aim?, camera: Camera, 
   @backdrop.draw(pen, camera, seconds)
   @scenery.draw(pen, camera, @pixels)
   ink.placed(pen, camera.to_screen(Vector {}, @pixels), () => {
-    guides.draw(pen, game, aim)
+    guides.draw(pen, game, aim, seconds)
     pair = if aim is some(pull) { Pair.flung_from(game.course().stand, pull) } else { game.pose() }
     load.draw_pair(pen, pair, game.progress.ballots, seconds)
   }, size: camera.scale(@pixels))

@@ -24,7 +24,7 @@ fn for_each_plot(area: Area, plant: fn(Vector, edit Rng)) {
 pub fn draw_behind_path(pen: Pen, trusses: Trusses, area: Area) {
   for_each_plot(area, (root, edit rng) => {
     is_level = (ground_at(root.x + 40.0).y - ground_at(root.x - 40.0).y).abs() < 30.0
-    if not is_level or is_kept_clear(root) { return }
+    if not is_level or Stage.all.any(stage => is_in_the_way(root, stage)) { return }
     if root.y > rock.snow_line and rng.chance(0.45) {
       draw_tree(pen, trusses, root, edit rng)
     } else if root.y > -1500.0 and rng.chance(0.5) {
@@ -33,13 +33,13 @@ pub fn draw_behind_path(pen: Pen, trusses: Trusses, area: Area) {
   })
 }
 
-// Nothing grows close enough to the mule to confuse the eye.
-fn is_kept_clear(root: Vector) -> Bool {
-  Stage.all.any(
-    stage => -190.0
-      < root.x - course_of(stage).stand.x
-      < (if stage == :hall { 900.0 } else { 190.0 })
-  )
+// No tree crowds the mule, or hides a village or the hall.
+fn is_in_the_way(root: Vector, stage: Stage) -> Bool {
+  course = course_of(stage)
+  clearing = if stage == :hall { 900.0 } else { 190.0 }
+  if -190.0 < root.x - course.stand.x < clearing { return true }
+  if course.far_ledge is some(ledge) and 0.0 < root.x - ledge.left < 280.0 { return true }
+  course.ring is some(ring) and -40.0 < root.x - ring.x < 480.0 and root.y - ring.y < 330.0
 }
 
 pub fn draw_before_path(pen: Pen, trusses: Trusses, area: Area) {

@@ -3,11 +3,15 @@
 import browser
 import ../area { Area }
 import ../camera { Camera }
+import ../rules/land { course_of }
+import ../rules/route { Stage }
 import ../rules/vector { Vector }
 import ./flowers { Trusses }
+import ./hall
 import ./ink { Pen }
 import ./plants
 import ./rock
+import ./village
 
 const tile_size = 384.0
 
@@ -47,6 +51,11 @@ fn area_of(place: (Int, Int)) -> Area {
 fn Scenery.paint(self, area: Area) -> Pen {
   pen = ink.blank_sheet(tile_size, tile_size, @resolution)
   pen.translate(-area.left, -area.top)
+  for stage in Stage.all {
+    if course_of(stage).ring is some(ring) { village.draw(pen, stage, ring, @trusses, area) }
+  }
+
+  hall.draw(pen, area)
   plants.draw_behind_path(pen, @trusses, area)
   rock.draw_ground(pen, area)
   plants.draw_before_path(pen, @trusses, area)
