@@ -46,11 +46,11 @@ fn points_to_show(game: Game) -> List<Vector> {
 
   match game.phase {
     :plodding(_, _) => [mule + Vector(-200.0, 70.0), mule + Vector(500.0, -380.0)]
-    :dangling(_) if course.ring is some(ring) and course.far_ledge is none => [
+    :dangling(_, _) if course.ring is some(ring) and course.far_ledge is none => [
       ring + Vector(0.0, 90.0),
       ring + Vector(330.0, -70.0),
     ]
-    :dangling(_) if course.ring is some(ring) and game.progress.has_voters_waiting() => [
+    :dangling(_, _) if course.ring is some(ring) and game.progress.has_voters_waiting() => [
       ring + Vector(-130.0, 280.0),
       ring + Vector(330.0, -30.0),
     ]
@@ -65,8 +65,11 @@ fn ahead_of(pair: Pair) -> List<Vector> {
 }
 
 fn landmarks(course: Course) -> List<Vector> {
-  var points: List<Vector> = [course.stand + Vector(-60.0, 20.0), course.stand - Vector(0.0, 340.0)]
-  if course.ring is some(ring) { points.push(ring + Vector(300.0, -40.0)) }
+  var points: List<Vector> = [
+    course.stand + Vector(-60.0, -20.0),
+    course.stand - Vector(0.0, 340.0),
+  ]
+  if course.ring is some(ring) { points.push(ring + Vector(300.0, -60.0)) }
   if course.far_ledge is some(ledge) {
     points.push(course.stand + Vector(0.0, 170.0))
     points.push(Vector(ledge.left + 200.0, ledge.y - 120.0))

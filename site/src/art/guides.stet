@@ -35,7 +35,7 @@ fn draw_targets(pen: Pen, game: Game, seconds: F64) {
   }
 
   ring = course.ring else return
-  if game.phase is not :dangling(_) {
+  if game.phase is not :dangling(_, _) {
     ink.placed(pen, ring, () => draw_rosette(pen), turn: seconds * 0.3)
   }
 

@@ -18,7 +18,7 @@ pub fn draw_pair(pen: Pen, pair: Pair, ballots: Int, seconds: F64) {
       pen,
       Vector(0.0, 20.0),
       () => draw_box(pen, ballots),
-      size: 1.0 + F64(ballots) / 70.0,
+      size: 1.0 + F64(ballots) / 100.0,
     )
   }, turn: pair.box.turn)
 }

@@ -12,6 +12,7 @@ import ./guides
 import ./ink { Pen }
 import ./load
 import ./scenery { Scenery }
+import ./voters
 
 // The parts that are painted ahead of time, for a canvas of one size.
 pub type Picture { pub readonly pixels: Vector, backdrop: Backdrop, scenery: Scenery, border: Pen }
@@ -32,9 +33,15 @@ pub fn Picture.draw(edit self, pen: Pen, game: Game, aim: Aim?, camera: Camera, 
   @scenery.draw(pen, camera, @pixels)
   ink.placed(pen, camera.to_screen(Vector {}, @pixels), () => {
     guides.draw(pen, game, aim, seconds)
-    pair = if aim is some(pull) { Pair.flung_from(game.course().stand, pull) } else { game.pose() }
-    load.draw_pair(pen, pair, game.progress.ballots, seconds)
+    voters.draw(pen, game, camera.shown(@pixels))
+    load.draw_pair(pen, pose_of(game, aim), game.progress.ballots, seconds)
   }, size: camera.scale(@pixels))
 
   pen.draw_image(@border.canvas, 0, 0)
+}
+
+// While the box is pulled back, its rope has no slack.
+fn pose_of(game: Game, aim: Aim?) -> Pair {
+  pull = aim else return game.pose()
+  Pair { ..Pair.flung_from(game.course().stand, pull), rope: 0.0 }
 }

@@ -5,7 +5,7 @@ import ./land { Course, course_of }
 import ./moves
 import ./pair { Pair }
 import ./progress { Progress }
-import ./route { box_kg }
+import ./route { Stage, box_kg }
 
 // The first voter waits for the box to hang still, and then they come up one at a time.
 const opening_ticks = 90
@@ -15,7 +15,7 @@ const ticks_per_voter = 84
 pub type Phase =
   | ready
   | flying(Flight)
-  | dangling(from: Pair)
+  | dangling(from: Pair, voted_earlier: Int)
   | rebounding(from: Pair)
   | plodding(from: Pair, foothold: F64)
 
@@ -35,14 +35,8 @@ pub fn Game.new(progress: Progress) -> Game {
   voted = progress.voted_at(progress.stage)
   if voted == 0 { return Game { progress } }
   course = course_of(progress.stage)
-  Game {
-    progress,
-    phase: :dangling(Pair.standing_at(course.stand)),
-    ticks: ticks_until_ballot(voted),
-  }
+  Game { progress, phase: :dangling(Pair.standing_at(course.stand), voted), ticks: opening_ticks }
 }
-
-fn ticks_until_ballot(number: Int) -> Int { opening_ticks + number * ticks_per_voter }
 
 pub fn Game.course(self) -> read Course { course_of(@progress.stage) }
 
@@ -65,7 +59,7 @@ pub fn Game.throw(edit self, aim: Aim) {
 
 // The flight that letting go of a ring over a gorge would start, if that's allowed now.
 pub fn Game.release(self) -> Flight? {
-  if @phase is not :dangling(_) or @progress.has_voters_waiting() { return none }
+  if @phase is not :dangling(_, _) or @progress.has_voters_waiting() { return none }
   if @course().far_ledge is none or @ticks < opening_ticks { return none }
   pair = moves.swing(try @course().ring, @ticks)
   Flight { stage: @progress.stage, box_kg: box_kg(@progress.ballots), pair, target: :far_ledge }
@@ -83,7 +77,7 @@ pub fn Game.let_go(edit self) {
 pub fn Game.tick(edit self) {
   // No ballot is ever lost, and one is added only while the box is at a village's ring.
   claim old @progress.ballots <= @progress.ballots <= old @progress.ballots + 1
-  claim if old @phase is not :dangling(_) { @progress.ballots == old @progress.ballots }
+  claim if old @phase is not :dangling(_, _) { @progress.ballots == old @progress.ballots }
 
   // No stage is skipped, or has to be done again.
   claim @progress.stage == old @progress.stage or @progress.stage == (old @progress.stage).next()
@@ -98,7 +92,7 @@ pub fn Game.tick(edit self) {
   match edit @phase {
     :ready => {}
     :flying(flight) => if flight.tick() is some(outcome) { @end_flight(copy flight.pair, outcome) }
-    :dangling(_) => @hold_poll()
+    :dangling(_, voted_earlier) => @hold_poll(copy voted_earlier)
     :rebounding(_) => if @ticks >= moves.rebound_ticks { @begin(:ready) }
     :plodding(_, foothold) => if moves.is_plod_over(
       foothold,
@@ -117,7 +111,7 @@ fn Game.begin(edit self, take phase: Phase) {
 
 fn Game.end_flight(edit self, pair: Pair, outcome: Outcome) {
   match outcome {
-    :caught => @begin(:dangling(pair))
+    :caught => @begin(:dangling(pair, @progress.voted_at(@progress.stage)))
     :landed => @set_off(pair)
     :missed => {
       @misses += 1
@@ -126,8 +120,9 @@ fn Game.end_flight(edit self, pair: Pair, outcome: Outcome) {
   }
 }
 
-fn Game.hold_poll(edit self) {
-  if @ticks < ticks_until_ballot(@progress.voted_at(@progress.stage) + 1) { return }
+fn Game.hold_poll(edit self, voted_earlier: Int) {
+  turn = @progress.voted_at(@progress.stage) - voted_earlier + 1
+  if @ticks < opening_ticks + turn * ticks_per_voter { return }
   if @progress.has_voters_waiting() {
     @progress.take_ballot()
   } else if @course().far_ledge is none {
@@ -151,16 +146,19 @@ pub fn Game.pose(self) -> Pair {
   match @phase {
     :ready => Pair.standing_at(course.stand)
     :flying(flight) => flight.pair
-    :dangling(from) => moves.dangle(from, course, @ticks)
+    :dangling(from, _) => moves.dangle(from, course, @ticks)
     :rebounding(from) => moves.rebound(from, course.stand, @ticks)
     :plodding(from, foothold) => moves.plod(from, foothold, course.stand, @ticks)
   }
 }
 
-// How far this stage's line has moved, in voters. It passes each whole number as a ballot goes in.
-pub fn Game.line_moved(self) -> F64 {
-  voted = F64(@progress.voted_at(@progress.stage))
+// How far a stage's line has moved, in voters. It passes each whole number as a ballot goes in.
+pub fn Game.line_moved_at(self, stage: Stage) -> F64 {
+  voted = F64(@progress.voted_at(stage))
   moved = F64(@ticks - opening_ticks) / F64(ticks_per_voter)
-  if @phase is :dangling(_) and moved >= voted { return moved }
-  if @progress.has_voters_waiting() { voted } else { F64.infinity() }
+  if stage == @progress.stage and @phase is :dangling(_, earlier) and earlier < stage.voters {
+    return F64(earlier) + max(moved, 0.0)
+  }
+
+  if voted < F64(stage.voters) { voted } else { F64.infinity() }
 }

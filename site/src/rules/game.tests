@@ -99,3 +99,15 @@ test "after a missed swing, the heavier box still reaches the ring, and nobody v
   throw_surely(edit game)
   expect game.release() is not none and game.progress == voted
 }
+
+test "the line that's drawn keeps step with the ballots, even across a reload" (reload_at: u8) {
+  var game = Game(Progress(:swallows_eave))
+  game.throw(game.course().sure_aim else panic("the stage has no throw"))
+  for tick in 0..1200 {
+    if tick == 200 + Int(reload_at) * 3 { game = Game(game.progress) }
+    game.tick()
+    drawn = game.line_moved_at(:swallows_eave).floor().to_int_clamped(0, 8)
+    expect drawn == game.progress.voted_at(:swallows_eave)
+    expect game.line_moved_at(:saltgate) == 0.0 and game.line_moved_at(:millstone) > 5.0
+  }
+}

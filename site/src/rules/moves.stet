@@ -12,7 +12,7 @@ const settle_ticks = 100
 const plod_speed = 240.0
 
 // How far the box hangs below a ring, and the mule below the box.
-const box_drop = 46.0
+const box_drop = 52.0
 const mule_drop = 270.0
 const swing_radians = 1.1
 
