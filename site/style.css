@@ -98,3 +98,117 @@ canvas:active {
   translate: -50%;
   pointer-events: none;
 }
+
+.packet > footer {
+  display: grid;
+  grid-template-columns: 15rem 1fr 15rem;
+  margin-top: 5px;
+  text-align: center;
+  border: 4px double var(--black);
+}
+
+footer section {
+  display: grid;
+  place-content: center;
+  justify-items: center;
+  gap: 2px;
+  padding: 4px 10px;
+}
+
+.packet :is(h2, h3) {
+  margin: 0;
+  color: var(--green);
+  font-size: 0.76rem;
+  font-weight: 700;
+  letter-spacing: 0.09em;
+  text-transform: uppercase;
+}
+
+.packet h2 {
+  color: var(--crimson);
+  font-size: 1.15rem;
+}
+
+/* Its height is fixed, so that the picture doesn't jump when the words change. */
+.directions {
+  box-sizing: border-box;
+  height: 6.2rem;
+  border-inline: 1px solid var(--black);
+}
+
+.directions p {
+  margin: 0;
+  font-size: 1.1rem;
+  line-height: 1.15;
+}
+
+.directions small {
+  color: #5d5140;
+  font-style: italic;
+}
+
+.balance svg {
+  width: 12.5rem;
+  max-width: 100%;
+  fill: #fdf9ec;
+  stroke: var(--black);
+}
+
+.balance .post {
+  fill: var(--gold);
+}
+
+.balance line {
+  stroke-width: 3;
+  stroke-linecap: round;
+}
+
+.balance text {
+  font-size: 11.5px;
+  font-weight: 700;
+  text-anchor: middle;
+  fill: var(--black);
+  stroke: none;
+}
+
+.seeds {
+  display: flex;
+  gap: 7px;
+  margin-top: 6px;
+}
+
+.seeds span {
+  display: grid;
+  grid: repeat(4, 10px) / auto-flow 7px;
+  gap: 2px;
+}
+
+.seeds i {
+  border: 1px solid #7a6a50;
+  border-radius: 80% 10%;
+  transition: background 0.4s;
+}
+
+.seeds .gathered {
+  background: var(--crimson);
+  border-color: var(--black);
+}
+
+@media (width < 960px), (height < 500px) {
+  .packet { padding: 4px; }
+  .packet h2 { font-size: 0.95rem; }
+  .packet h3 { font-size: 0.62rem; letter-spacing: 0.02em; }
+  .packet > footer { grid-template-columns: 11rem 1fr 11rem; }
+  .directions { height: 4.8rem; }
+  .directions p { font-size: 0.92rem; }
+  .directions small { display: none; }
+  .balance svg { width: 9.5rem; }
+  .seeds { gap: 4px; }
+  .seeds span { grid: repeat(4, 8px) / auto-flow 6px; gap: 1px; }
+}
+
+@media (width < 700px) {
+  .packet > header, .packet > footer { grid-template-columns: 1fr 1fr; }
+  h1 { grid-area: 1 / 1 / 2 / 3; text-align: center; }
+  .directions { grid-area: 1 / 1 / 2 / 3; border-inline: 0; border-bottom: 1px solid var(--black); }
+}

@@ -1,4 +1,5 @@
 // The page is laid out as a seed packet, with the game as its picture.
+import ./label { Label }
 import ./mountains { Mountains }
 import ./play
 
@@ -12,5 +13,6 @@ view Page() {
       <Mountains/>
       if play.aim is some(aim) { <output class="aim">{aim.label()}</output> }
     </div>
+    <Label/>
   </main>
 }

@@ -1,0 +1,61 @@
+// What the packet says at each moment.
+import ./rules/game { Game }
+import ./rules/route { Stage, mule_kg }
+
+table advice_for(stage: Stage) -> Str {
+  :apricot_terrace => "Drag back from anywhere, and let go to fling the box up to the brass ring."
+  :millstone       => "The millers live almost straight up. Pull down to throw high."
+  :weavers_shelf   => "It’s further than the rope. Throw low and hard, and the mule will have to trot."
+  :brook           => "There is no bridge. Throw the box across, and the mule will follow."
+  :honey_cliff     => "Give it everything. The mule may leave the ground, and won’t mind."
+  :gorge           => "Throw high and hard. It’s the mule that has to reach the far ledge."
+  :swallows_eave   => "This village hangs over nothing at all. Catch the ring, and hold on."
+  :stair           => "The box now outweighs the mule. Land either one on top, and the other will follow."
+  :saltgate        => "The salt traders have waited since dawn. Take the mule up with you."
+  :needle          => "Go over the needle, end over end."
+  :last_barley     => "Ten people farm the highest field in the district. Catch their ring."
+  :icefall         => "There’s only one way on, and it’s steeply up."
+  :peak            => "One name is left on the roll, and its owner lives on the other side."
+  :house_beyond    => "She has never missed an election. Gently does it."
+  :descent         => "Her ballot weighs the same as any other, and it’s just enough."
+  :hall            => "Every ballot has arrived. The mule would like its supper."
+}
+
+const consolations = [
+  "A miss. Nobody is hurt, and the seal has held.",
+  "A miss. The mule has no comment.",
+  "A miss. The mule goes on chewing.",
+]
+
+pub fn directions(game: Game) -> Text {
+  advice = advice_for(game.progress.stage)
+  if game.hint() is some(hint) { return "{advice} Follow the gold dots: {hint.label()}." }
+  match game.phase {
+    :ready => advice
+    :flying(_) => "Away it goes."
+    :dangling(_, _) => while_dangling(game)
+    :rebounding(_) => consolations[(game.misses + 2) % consolations.size]
+    :plodding(_, _) => "The mule plods on. Press and hold to hurry it."
+  }
+}
+
+fn while_dangling(game: Game) -> Str {
+  if game.progress.has_voters_waiting() {
+    return "The poll is open. Press and hold to pass the time."
+  }
+
+  if game.course().far_ledge is none { return "Everyone here has voted." }
+  if game.misses > 0 { return "Press to let go while the dots are gold." }
+  "Everyone here has voted. Press to let go as the mule swings up toward the far ledge."
+}
+
+pub fn who_swings_whom(box_kg: Int) -> Str {
+  if box_kg > mule_kg { return "The box swings the mule" }
+  if box_kg * 2 > mule_kg { return "The box lifts the mule" }
+  if box_kg * 4 > mule_kg { "The box tugs the mule" } else { "The mule swings the box" }
+}
+
+expect who_swings_whom(28) == "The mule swings the box"
+expect who_swings_whom(58) == "The box tugs the mule"
+expect who_swings_whom(160) == "The box lifts the mule"
+expect who_swings_whom(166) == "The box swings the mule"
