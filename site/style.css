@@ -86,6 +86,34 @@ canvas:active {
   font-style: italic;
 }
 
+.buttons {
+  display: flex;
+  justify-content: end;
+  gap: 6px;
+}
+
+.buttons button {
+  min-height: 1.75rem;
+  padding: 0 8px;
+  color: var(--paper);
+  white-space: nowrap;
+  background: none;
+  border: 1px solid var(--gold);
+}
+
+.buttons button:hover {
+  background: rgb(0 0 0 / 0.25);
+}
+
+.buttons button:focus-visible {
+  outline-color: var(--paper);
+}
+
+dialog {
+  background: var(--paper);
+  border: 4px double var(--black);
+}
+
 .aim {
   position: absolute;
   top: 12px;

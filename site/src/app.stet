@@ -1,4 +1,5 @@
 // The page is laid out as a seed packet, with the game as its picture.
+import widgets/dialog
 import ./label { Label }
 import ./mountains { Mountains }
 import ./play
@@ -6,13 +7,35 @@ import ./play
 view Page() {
   <main class="packet light" on.keydown={play.key_down(event)} on.keyup={play.key_up(event)}>
     <header>
-      <p class="throws">{play.throws.with_noun("throw", "throws")}</p>
+      <p class="throws">{play.journal.throws.with_noun("throw", "throws")}</p>
       <h1>"The Weight " <i>"of the"</i> " Vote"</h1>
+      <Buttons/>
     </header>
     <div class="plate">
       <Mountains/>
       if play.aim is some(aim) { <output class="aim">{aim.label()}</output> }
     </div>
     <Label/>
+    <dialog.ConfirmDialog/>
   </main>
+}
+
+view Buttons() {
+  // Space belongs to a button that has the focus, and not to the game.
+  <div class="buttons" on.keydown={if event.key == " " { event.stop_propagation() }}>
+    <button on.click={await ask_to_start_again()}>"Start again"</button>
+  </div>
+}
+
+fn ask_to_start_again() {
+  detail = "This election will be called off, and the mule will set out with an empty box."
+  if await dialog.confirm(
+    "Start again?",
+    detail: detail,
+    accept: "Call a new election",
+    decline: "Carry on",
+    is_destructive: true,
+  ) {
+    play.start_again()
+  }
 }

@@ -1,14 +1,17 @@
 // The state of the game that's being played, and what a player can do to it.
+import storage
 import ./rules/aim { Aim }
 import ./rules/game { Game }
+import ./rules/journal { Journal }
 import ./rules/pair { tick_seconds }
-import ./rules/progress { Progress }
 import ./rules/vector { Vector }
 
 data Drag { pointer: Int, origin: Vector }
 
-pub var game = Game(Progress(:apricot_terrace))
-pub var throws = 0
+live saved = storage.slot("journal", Journal {}, on.outside_change: resume())
+
+pub live journal = @saved.value
+pub var game = Game(@journal.progress)
 
 // How the box is pulled back, if it is.
 pub var aim: Aim? = none
@@ -18,13 +21,30 @@ var drag: Drag? = none
 var is_hurrying = false
 var unspent_seconds = 0.0
 
+fn resume() {
+  @game = Game(@journal.progress)
+  relax()
+}
+
+pub fn start_again() {
+  @saved.set(Journal {})
+  resume()
+}
+
 pub fn advance(seconds: F64) {
   if @game.phase is :ready { return }
   @unspent_seconds += seconds * pace()
   while @unspent_seconds >= tick_seconds {
     @unspent_seconds -= tick_seconds
-    @game.tick()
+    tick()
   }
+}
+
+fn tick() {
+  before = copy @game
+  @game.tick()
+  progress = copy @game.progress
+  if progress != before.progress { @saved.change(it => it.record(progress)) }
 }
 
 // Flights are slowed a little so that they can be enjoyed, and a swing can't be hurried.
@@ -37,7 +57,7 @@ fn throw() {
   chosen = @aim else return
   @game.throw(chosen)
   @last_aim = chosen
-  @throws += 1
+  @saved.change(it => it.throws += 1)
   relax()
 }
 

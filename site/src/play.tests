@@ -1,5 +1,7 @@
-import test_tabs { css, wait }
+import json
+import test_tabs { becomes_true, css, wait }
 import ./player { fling, open_game, pull_back, text_of }
+import ./rules/progress { Progress }
 
 with test_tabs
 
@@ -47,4 +49,44 @@ test "the keys aim and throw, starting from the last throw" {
   expect text_of(tab, ".aim") == "121° at 42%"
   tab.press("space")
   expect text_of(tab, ".throws") == "2 throws"
+}
+
+test "a reload in the middle of a poll loses no ballot, and the poll goes on" {
+  tab = open_game(stage: :millstone)
+  fling(tab, 66, 90)
+  expect becomes_true(5s, () => tab.is_visible("5 of 49 ballots, sealed"))
+  tab.reload()
+  expect tab.is_visible("5 of 49 ballots, sealed") and text_of(tab, ".throws") == "1 throw"
+  wait(4s)
+  expect tab.stored(:local, "journal")
+    == `{"progress":{"stage":"weavers_shelf","ballots":8},"throws":1}`
+}
+
+test "a tab catches up with another, and drops the pull that it was making" {
+  tab = open_game()
+  tab.press("up")
+  tab.store(:local, "journal", json.encode(Journal { progress: Progress(:stair) }))
+  expect text_of(tab, "footer h3") == "The box swings the mule | 29 of 49 ballots, sealed"
+  expect text_of(tab, ".aim") == ""
+}
+
+test "the game goes on when nothing can be saved" {
+  tab = open_game()
+  tab.set_storage_full(true)
+  fling(tab, 40, 80)
+  wait(10s)
+  fling(tab, 66, 90)
+  wait(6s)
+  expect tab.is_visible("8 of 49 ballots, sealed") and text_of(tab, ".throws") == "2 throws"
+}
+
+test "starting again asks first" {
+  tab = open_game(stage: :brook)
+  tab.click("Start again")
+  tab.click("Carry on")
+  expect tab.is_visible("14 of 49 ballots, sealed")
+  tab.press_in("Start again", "space")
+  tab.click("Call a new election")
+  tab.reload()
+  expect tab.is_visible("0 of 49 ballots, sealed")
 }

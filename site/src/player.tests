@@ -1,11 +1,19 @@
 // The things that a person does, for the page tests to share.
+import json
 import test_tabs { BrowserTab, css, open_blank_tab, wait }
+import ./rules/journal { Journal }
+import ./rules/progress { Progress }
+import ./rules/route { Stage }
 
 // The game moves in fixed ticks, so it plays the same at a frame rate that's quick to test.
-pub fn open_game() -> BrowserTab {
+pub fn open_game(stage: Stage? = none) -> BrowserTab {
   tab = open_blank_tab()
   tab.resize(1000, 640)
   tab.set_frame_rate(4)
+  if stage is some(start) {
+    tab.store(:local, "journal", json.encode(Journal { progress: Progress(start) }))
+  }
+
   tab.visit("/")
   wait(600ms)
   tab
