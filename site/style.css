@@ -127,6 +127,52 @@ dialog {
   pointer-events: none;
 }
 
+.declaration {
+  position: absolute;
+  top: 7%;
+  left: 8%;
+  display: grid;
+  gap: 0.5rem;
+  box-sizing: border-box;
+  width: min(21rem, 84%);
+  max-height: 86%;
+  padding: 1rem 1.3rem;
+  overflow: auto;
+  text-align: center;
+  background: var(--paper);
+  border: 5px double var(--black);
+  box-shadow: 4px 4px rgb(38 42 53 / 0.35);
+}
+
+.declaration :is(p, dl, dd) {
+  margin: 0;
+}
+
+.declaration dl {
+  display: block;
+}
+
+.declaration dl div {
+  display: flex;
+  justify-content: space-between;
+  font-size: 1.3rem;
+  border-bottom: 1px dotted;
+}
+
+.declaration dt {
+  color: inherit;
+  font: inherit;
+}
+
+.winner {
+  color: var(--crimson);
+  font-weight: 700;
+}
+
+.score {
+  font-style: italic;
+}
+
 .packet > footer {
   display: grid;
   grid-template-columns: 15rem 1fr 15rem;

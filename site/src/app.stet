@@ -1,5 +1,6 @@
 // The page is laid out as a seed packet, with the game as its picture.
 import widgets/dialog
+import ./declaration { Declaration }
 import ./label { Label }
 import ./mountains { Mountains }
 import ./play
@@ -14,15 +15,22 @@ view Page() {
     <div class="plate">
       <Mountains/>
       if play.aim is some(aim) { <output class="aim">{aim.label()}</output> }
+      if play.game.is_delivered() and play.journal.winner is some(winner) {
+        <div on.keydown={keep_space(event)}><Declaration winner={winner}/></div>
+      }
     </div>
     <Label/>
     <dialog.ConfirmDialog/>
   </main>
 }
 
+// Space belongs to a button that has the focus, and not to the game.
+fn keep_space(event: KeyEvent) {
+  if event.key == " " { event.stop_propagation() }
+}
+
 view Buttons() {
-  // Space belongs to a button that has the focus, and not to the game.
-  <div class="buttons" on.keydown={if event.key == " " { event.stop_propagation() }}>
+  <div class="buttons" on.keydown={keep_space(event)}>
     <button on.click={await ask_to_start_again()}>"Start again"</button>
   </div>
 }

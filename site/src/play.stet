@@ -1,6 +1,7 @@
 // The state of the game that's being played, and what a player can do to it.
 import storage
 import ./rules/aim { Aim }
+import ./rules/count { Flower }
 import ./rules/game { Game }
 import ./rules/journal { Journal }
 import ./rules/pair { tick_seconds }
@@ -8,7 +9,7 @@ import ./rules/vector { Vector }
 
 data Drag { pointer: Int, origin: Vector }
 
-live saved = storage.slot("journal", Journal {}, on.outside_change: resume())
+live saved = storage.slot("journal", Journal(), on.outside_change: resume())
 
 pub live journal = @saved.value
 pub var game = Game(@journal.progress)
@@ -27,7 +28,7 @@ fn resume() {
 }
 
 pub fn start_again() {
-  @saved.set(Journal {})
+  @saved.set(Journal())
   resume()
 }
 
@@ -43,8 +44,13 @@ pub fn advance(seconds: F64) {
 fn tick() {
   before = copy @game
   @game.tick()
+  if @game.progress != before.progress { save() }
+}
+
+fn save() {
   progress = copy @game.progress
-  if progress != before.progress { @saved.change(it => it.record(progress)) }
+  lot = Flower.all[Random.below(2)]
+  @saved.change(it => it.record(progress, lot))
 }
 
 // Flights are slowed a little so that they can be enjoyed, and a swing can't be hurried.

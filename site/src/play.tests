@@ -1,7 +1,5 @@
-import json
 import test_tabs { becomes_true, css, wait }
-import ./player { fling, open_game, pull_back, text_of }
-import ./rules/progress { Progress }
+import ./player { fling, open_game, pull_back, save_at, text_of }
 
 with test_tabs
 
@@ -65,7 +63,7 @@ test "a reload in the middle of a poll loses no ballot, and the poll goes on" {
 test "a tab catches up with another, and drops the pull that it was making" {
   tab = open_game()
   tab.press("up")
-  tab.store(:local, "journal", json.encode(Journal { progress: Progress(:stair) }))
+  save_at(tab, :stair)
   expect text_of(tab, "footer h3") == "The box swings the mule | 29 of 49 ballots, sealed"
   expect text_of(tab, ".aim") == ""
 }

@@ -10,13 +10,18 @@ pub fn open_game(stage: Stage? = none) -> BrowserTab {
   tab = open_blank_tab()
   tab.resize(1000, 640)
   tab.set_frame_rate(4)
-  if stage is some(start) {
-    tab.store(:local, "journal", json.encode(Journal { progress: Progress(start) }))
-  }
+  if stage is some(start) { save_at(tab, start) }
 
   tab.visit("/")
   wait(600ms)
   tab
+}
+
+// Saves a journey, as another tab would.
+pub fn save_at(tab: BrowserTab, stage: Stage) {
+  var saved = Journal()
+  saved.record(Progress(stage), :blue_poppy)
+  tab.store(:local, "journal", json.encode(saved))
 }
 
 pub fn pull_back(tab: BrowserTab, degrees: Int, strength: Int) {

@@ -1,0 +1,31 @@
+// The notice that's posted at the hall when the count is done.
+import ./play
+import ./rules/count { Flower }
+import ./rules/route { Stage }
+
+// There's one throw for each stage before the hall.
+const fewest_throws = Int(Stage.hall)
+
+pub view Declaration(winner: Flower) {
+  votes = count.totals(play.game.progress) else return
+
+  <section class="declaration" aria-label="The result">
+    <h3>"For the district’s flower"</h3>
+    <h2>"Carried by one vote"</h2>
+    <dl>
+      for flower in Flower.all {
+        <div class.winner={flower == winner}>
+          <dt>{flower.title}</dt>
+          <dd>
+            {if flower == winner { votes.winner } else { votes.runner_up }}
+          </dd>
+        </div>
+      }
+    </dl>
+    <p>"It could have been anyone’s, and nobody will ever know whose."</p>
+    <p class="score">
+      "Delivered in {play.journal.throws.with_noun("throw", "throws")}. It can be done in {fewest_throws}."
+    </p>
+    <button class="primary" on.click={play.start_again()}>"Hold another election"</button>
+  </section>
+}
