@@ -35,13 +35,14 @@ fn points_to_show(game: Game) -> List<Vector> {
   (course, pair) = (game.course(), game.pose())
   mule = pair.mule.position
   if game.progress.stage == :hall {
-    return [mule, course.stand + Vector(700.0, -380.0), course.stand]
+    return [mule, course.stand + Vector(450.0, -400.0), course.stand - Vector(150.0, 0.0)]
   }
 
   // The last flight is too long to show at once.
   if game.progress.stage == :descent and game.phase is not :plodding(_, _) {
     middle = Area.around(ahead_of(pair)).center()
-    return [middle - Vector(350.0, 450.0), middle + Vector(900.0, 450.0)]
+    lowest = min(middle.y + 450.0, course.thicket_top())
+    return [Vector(middle.x - 350.0, lowest - 900.0), Vector(middle.x + 900.0, lowest)]
   }
 
   match game.phase {

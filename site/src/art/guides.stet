@@ -13,6 +13,10 @@ const hint_ticks = 200
 
 pub fn draw(pen: Pen, game: Game, aim: Aim?, seconds: F64) {
   draw_targets(pen, game, seconds)
+  if game.can_throw() and game.progress.ballots == 0 and aim is none {
+    ink.placed(pen, game.pose().box.position, () => draw_invitation(pen, seconds))
+  }
+
   if game.hint() is some(hint) {
     draw_trail(pen, Flight(game.progress, hint), hint_ticks, ink.gold, pair => pair.box)
   }
@@ -26,6 +30,13 @@ pub fn draw(pen: Pen, game: Game, aim: Aim?, seconds: F64) {
     color = if game.misses > 0 and trial.finish() == :landed { ink.gold } else { ink.crimson }
     draw_trail(pen, flight, preview_ticks, color, pair => pair.mule)
   }
+}
+
+fn draw_invitation(pen: Pen, seconds: F64) {
+  pen.rotate(-0.5)
+  pen.translate(-46.0 + 6.0 * (seconds * 4.0).sin(), -34.0)
+  ink.shape(pen, "M0 -12H-92V-22L-120 0L-92 22V12H0L-8 0Z", ink.crimson)
+  ink.letter(pen, "PULL BACK", Vector(-56.0, 1.0), 14.0, color: ink.paper)
 }
 
 fn draw_targets(pen: Pen, game: Game, seconds: F64) {

@@ -12,22 +12,21 @@ import ./village { floor_y }
 
 const spacing = 33.0
 
-// These are measured from the feet of the voter who is at the box.
 const hand_at_box = Vector(-27.0, -70.0)
-const above_slot = Vector(-52.0, -80.0)
-const inside_box = Vector(-52.0, -40.0)
 
 pub fn draw(pen: Pen, game: Game, shown: Area) {
   for stage in Stage.all {
     ring = course_of(stage).ring else continue
     if ring.x > shown.right or ring.x + 450.0 < shown.left { continue }
     moved = game.line_moved_at(stage)
+    head_of_line = ring + Vector(52.0, floor_y)
+    box = game.pose().box.position - head_of_line
     for i in 0..stage.voters {
       voter = Person(stage.voters_before() + i)
       turn = moved - F64(i)
-      ink.placed(pen, ring + Vector(52.0, floor_y), () => {
+      ink.placed(pen, head_of_line, () => {
         if turn < 1.0 {
-          draw_in_line(pen, voter, turn)
+          draw_in_line(pen, voter, turn, box)
         } else {
           draw_done(pen, voter, turn, stage.voters - i)
         }
@@ -39,13 +38,13 @@ pub fn draw(pen: Pen, game: Game, shown: Area) {
 }
 
 // `turn` goes from 0 to 1 as this voter steps up and votes. It's negative further back in the line.
-fn draw_in_line(pen: Pen, voter: Person, turn: F64) {
+fn draw_in_line(pen: Pen, voter: Person, turn: F64, box: Vector) {
   step = share_between(turn.floor_mod(1.0), 0.0, 0.45)
   place = 1.0 - turn.floor() - step
   hand = hand_at_waist.toward(hand_at_box, share_between(turn, 0.35, 0.65))
   ballot = (hand - Vector(4.0, 3.0))
-    .toward(above_slot, share_between(turn, 0.65, 0.85))
-    .toward(inside_box, share_between(turn, 0.85, 1.0))
+    .toward(box - Vector(0.0, 52.0), share_between(turn, 0.65, 0.85))
+    .toward(box, share_between(turn, 0.85, 1.0))
 
   ink.placed(pen, Vector(place * spacing, 0.0), () => {
     ink.placed(pen, ballot, () => draw_ballot(pen))

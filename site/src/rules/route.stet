@@ -3,7 +3,7 @@ pub table Stage   | voters: Int | title: Str {
   apricot_terrace | 3           | "Apricot Terrace"
   millstone       | 5           | "Millstone"
   weavers_shelf   | 6           | "Weavers’ Shelf"
-  brook           | 0           | "The Cold Brook"
+  brook           | 0           | "The Dry Brook"
   honey_cliff     | 7           | "Honey Cliff"
   gorge           | 0           | "Echo Gorge"
   swallows_eave   | 8           | "Swallows’ Eave"

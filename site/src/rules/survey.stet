@@ -102,7 +102,7 @@ pub fn survey_of(stage: Stage) -> Survey {
       sure_aim: Aim(66, 100),
     }
     :house_beyond => Survey {
-      ground: [(160, 0), (500, -14), (860, 0), (1080, 0)],
+      ground: [(160, 0), (500, -14), (860, 0), (1320, 0)],
       ring: (560, 250),
       sure_aim: Aim(26, 70),
     }
