@@ -35,7 +35,10 @@ fn animate(canvas: HTMLCanvasElement) {
     play.advance(seconds)
     camera.follow(play.game, seconds)
     if pixels_for(canvas) != picture.pixels { picture = fit(canvas) }
-    picture.draw(pen, play.game, play.aim, camera, now / 1000.0)
+
+    // For someone who has asked for less motion, nothing moves except the game itself.
+    is_still = Window.matches_media("(prefers-reduced-motion: reduce)")
+    picture.draw(pen, play.game, play.aim, camera, if is_still { 0.0 } else { now / 1000.0 })
   }
 }
 

@@ -11,6 +11,7 @@ import ./flowers { Trusses }
 import ./guides
 import ./ink { Pen }
 import ./load
+import ./petals
 import ./scenery { Scenery }
 import ./voters
 
@@ -35,6 +36,7 @@ pub fn Picture.draw(edit self, pen: Pen, game: Game, aim: Aim?, camera: Camera, 
     guides.draw(pen, game, aim, seconds)
     voters.draw(pen, game, camera.shown(@pixels))
     load.draw_pair(pen, pose_of(game, aim), game.progress.ballots, seconds)
+    petals.draw(pen, game, camera.shown(@pixels), seconds)
   }, size: camera.scale(@pixels))
 
   pen.draw_image(@border.canvas, 0, 0)
