@@ -4,6 +4,7 @@ import ./declaration { Declaration }
 import ./label { Label }
 import ./mountains { Mountains }
 import ./play
+import ./sound
 
 view Page() {
   <main class="packet light" on.keydown={play.key_down(event)} on.keyup={play.key_up(event)}>
@@ -31,6 +32,9 @@ fn keep_space(event: KeyEvent) {
 
 view Buttons() {
   <div class="buttons" on.keydown={keep_space(event)}>
+    <button on.click={sound.toggle()}>
+      if sound.is_on { "Sound on" } else { "Sound off" }
+    </button>
     <button on.click={await ask_to_start_again()}>"Start again"</button>
   </div>
 }

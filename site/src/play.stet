@@ -1,11 +1,13 @@
 // The state of the game that's being played, and what a player can do to it.
 import storage
+import ./cues { cue_between }
 import ./rules/aim { Aim }
 import ./rules/count { Flower }
 import ./rules/game { Game }
 import ./rules/journal { Journal }
 import ./rules/pair { tick_seconds }
 import ./rules/vector { Vector }
+import ./sound
 
 data Drag { pointer: Int, origin: Vector }
 
@@ -45,6 +47,7 @@ fn tick() {
   before = copy @game
   @game.tick()
   if @game.progress != before.progress { save() }
+  if cue_between(before, @game) is some(cue) { sound.play(cue) }
 }
 
 fn save() {
@@ -61,6 +64,7 @@ fn pace() -> F64 {
 
 fn throw() {
   chosen = @aim else return
+  sound.wake()
   @game.throw(chosen)
   @last_aim = chosen
   @saved.change(it => it.throws += 1)

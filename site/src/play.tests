@@ -88,3 +88,12 @@ test "starting again asks first" {
   tab.reload()
   expect tab.is_visible("0 of 49 ballots, sealed")
 }
+
+test "the sound stays off, and the keys still throw after its button was clicked" {
+  tab = open_game()
+  tab.click("Sound on")
+  tab.press("up")
+  tab.press("space")
+  tab.reload()
+  expect tab.is_visible("Sound off") and text_of(tab, ".throws") == "1 throw"
+}

@@ -1,0 +1,16 @@
+// The moments in a game that make a sound.
+import ./rules/game { Game }
+
+pub type Cue = twang | bell | ballot | bounce | onward | fanfare
+
+pub fn cue_between(before: Game, after: Game) -> Cue? {
+  if after.progress.ballots > before.progress.ballots { return :ballot }
+  match (before.phase, after.phase) {
+    (:flying(_), :flying(_)) if before.ticks == 0 => :twang
+    (:flying(_), :dangling(_, _)) => :bell
+    (:flying(_), :rebounding(_)) => :bounce
+    (:flying(_) | :dangling(_, _), :plodding(_, _)) => :onward
+    (:plodding(_, _), :ready) if after.is_delivered() => :fanfare
+    else => none
+  }
+}
