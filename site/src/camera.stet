@@ -23,12 +23,17 @@ pub fn Camera.follow(edit self, game: Game, seconds: F64) {
 
 pub fn Camera.scale(self, screen: Vector) -> F64 { min(screen.x / @extent.x, screen.y / @extent.y) }
 
+// A tall screen has height to spare, and most of that goes to the sky.
+fn Camera.middle_of(self, screen: Vector) -> Vector {
+  @center - Vector(0.0, 0.33 * (screen.y / @scale(screen) - @extent.y))
+}
+
 pub fn Camera.to_screen(self, point: Vector, screen: Vector) -> Vector {
-  (point - @center) * @scale(screen) + screen / 2.0
+  (point - @middle_of(screen)) * @scale(screen) + screen / 2.0
 }
 
 pub fn Camera.shown(self, screen: Vector) -> Area {
-  Area.around([@center]).grown(screen / (2.0 * @scale(screen)))
+  Area.around([@middle_of(screen)]).grown(screen / (2.0 * @scale(screen)))
 }
 
 fn points_to_show(game: Game) -> List<Vector> {
