@@ -22,6 +22,8 @@ pub data Flight {
   pair: Pair,
   target: Target,
   ticks_left: Int = longest_flight,
+  // It counts down once the box has hit the ground.
+  tumble_left: Int = tumble_ticks,
 }
 
 pub fn Flight.new(progress: Progress, aim: Aim) -> Flight {
@@ -48,8 +50,14 @@ pub fn Flight.tick(edit self) -> Outcome? {
   if @target == :ring and is_at_ring(course, @pair) { return :caught }
   if @target == :far_ledge and is_on_far_ledge(course, touches, @box_kg) { return :landed }
   if is_in_thicket(course, @pair) { return :missed }
-  if touches.box is not none { @ticks_left = min(@ticks_left, tumble_ticks) }
+  if touches.box is not none or @tumble_left < tumble_ticks { @tumble_left -= 1 }
+  if @tumble_left < 0 and not @is_about_to_land() { return :missed }
   none
+}
+
+fn Flight.is_about_to_land(self) -> Bool {
+  ledge = course_of(@stage).far_ledge else return false
+  @target == :far_ledge and ledge.left <= @pair.mule.position.x <= ledge.right
 }
 
 // Plays the flight to its end.

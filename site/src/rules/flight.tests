@@ -53,3 +53,17 @@ test "neither of the pair ever passes into the rock" (stage: Stage, aim: Aim) {
     }
   }
 }
+
+test "a throw that gets the mule safely across is never called a miss" {
+  set_time_limit(120s)
+  stage = each(Stage.brook, Stage.gorge, Stage.stair, Stage.needle, Stage.icefall, Stage.peak)
+  ledge = course_of(stage).far_ledge else panic("the stage is no crossing")
+  for degrees in 0..=90 {
+    for strength in 60..=100 by 2 {
+      var flight = Flight(Progress(stage), Aim(degrees, strength))
+      if flight.finish() != :missed { continue }
+      x = flight.pair.mule.position.x
+      expect x < ledge.left or (x > ledge.right and course_of(stage.next()).far_ledge is not none)
+    }
+  }
+}

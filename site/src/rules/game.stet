@@ -65,6 +65,12 @@ pub fn Game.release(self) -> Flight? {
   Flight { stage: @progress.stage, box_kg: box_kg(@progress.ballots), pair, target: :far_ledge }
 }
 
+// Whether it would count to land on the far ledge now.
+pub fn Game.is_crossing(self) -> Bool {
+  if @phase is :flying(flight) { return flight.target == :far_ledge }
+  @course().ring is none or @release() is not none
+}
+
 pub fn Game.let_go(edit self) {
   claim @progress == old @progress
 

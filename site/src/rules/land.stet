@@ -35,9 +35,12 @@ fn lay_out() -> List<Course> {
     ground = survey.ground.map(point => placed(stand, point))
     next_stand = ground.last() else panic("a stage has no ground")
     ring = survey.ring.map(point => placed(stand, point))
+
+    // If no gorge follows, the path beyond the ledge is just as safe to land on.
+    overrun = if survey_of(stage.next()).far_edge is none { 800.0 } else { ledge_margin }
     far_ledge = survey.far_edge.map(edge => Ledge {
       left: stand.x + F64(edge),
-      right: next_stand.x + ledge_margin,
+      right: next_stand.x + overrun,
       y: next_stand.y,
     })
 
@@ -98,6 +101,4 @@ fn nearest_between(from: Vector, to: Vector, point: Vector) -> Vector {
   from.toward(to, ((point - from).dot(along) / along.dot(along)).clamp(0.0, 1.0))
 }
 
-pub fn Ledge.has(self, point: Vector) -> Bool {
-  @left - 1.0 <= point.x <= @right and (point.y - @y).abs() < 1.0
-}
+pub fn Ledge.has(self, point: Vector) -> Bool { @left <= point.x <= @right }
