@@ -72,7 +72,6 @@ canvas {
   width: 100%;
   height: 100%;
   cursor: grab;
-  outline: none;
   touch-action: none;
   user-select: none;
 }

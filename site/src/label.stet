@@ -49,7 +49,7 @@ view Contents() {
     <h3>"{@progress.ballots} of {electorate} ballots, sealed"</h3>
     <div class="seeds" aria-hidden="true">
       for stage in Stage.all.filter(stage => stage.voters > 0) {
-        <span title={stage.title}>
+        <span>
           for voter in 0..stage.voters {
             <i class.gathered={voter < @progress.voted_at(stage)}></i>
           }

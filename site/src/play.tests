@@ -97,3 +97,16 @@ test "the sound stays off, and the keys still throw after its button was clicked
   tab.reload()
   expect tab.is_visible("Sound off") and text_of(tab, ".throws") == "1 throw"
 }
+
+test "leaving the tab in the middle of a pull puts the box back" {
+  tab = open_game()
+  pull_back(tab, 40, 80)
+  tab.hide()
+  tab.show()
+  tab.pointer_up()
+  expect text_of(tab, ".aim") == "" and text_of(tab, ".throws") == "0 throws"
+}
+
+test "random clicks, keys and reloads break nothing" {
+  open_game(stage: :swallows_eave).run_random_steps(30)
+}

@@ -72,7 +72,8 @@ fn draw_pennant(pen: Pen, seconds: F64) {
   ink.rod(pen, Path2D("M0 0V-158"), 4.0, ink.gold)
 }
 
-fn draw_trail(pen: Pen, take flight: Flight, ticks: Int, color: Str, traced: fn(Pair) -> Body) {
+fn draw_trail(pen: Pen, start: Flight, ticks: Int, color: Str, traced: fn(Pair) -> Body) {
+  var flight = copy start
   for tick in 1..=ticks {
     if flight.tick() is not none { return }
     if tick % 5 != 0 { continue }

@@ -11,7 +11,8 @@ import ./route { Stage, box_kg }
 const opening_ticks = 90
 const ticks_per_voter = 84
 
-// `from` is the pose in which the phase began.
+// `from` is the pose in which the phase began, and `voted_earlier` is the village's turnout by
+// then.
 pub type Phase =
   | ready
   | flying(Flight)
