@@ -1,3 +1,4 @@
+import ./rules/aim { Aim }
 import ./rules/progress { Progress }
 import ./rules/route { Stage }
 
@@ -18,4 +19,17 @@ test "the pair and the ring stay in view throughout a good throw, on any shape o
     game.tick()
     camera.follow(game, 1.0 / 120.0)
   }
+}
+
+test "the camera keeps up with the bounce back from the last flight" {
+  var game = Game(Progress(:descent))
+  var camera = Camera(game)
+  game.throw(Aim(45, 90))
+  while game.phase is not :ready {
+    expect is_shown(game.pose().mule.position, camera, Vector(1340.0, 570.0))
+    game.tick()
+    camera.follow(game, 1.0 / 120.0)
+  }
+
+  expect game.misses == 1
 }

@@ -92,22 +92,18 @@ pub fn Game.tick(edit self) {
   // A miss costs nothing, and soon leads to another throw from the same ledge.
   claim if @phase is :rebounding(_) or old @phase is :rebounding(_) { @progress == old @progress }
   claim if old @phase is :rebounding(_) {
-    @phase is :ready or (@phase is :rebounding(_) and old @ticks < @ticks < moves.rebound_ticks)
+    @phase is :ready
+      or (@phase is :rebounding(_) and old @ticks < @ticks < moves.rebound_ticks(@progress.stage))
   }
 
   @ticks += 1
+  stand = course_of(@progress.stage).stand
   match edit @phase {
     :ready => {}
     :flying(flight) => if flight.tick() is some(outcome) { @end_flight(copy flight.pair, outcome) }
     :dangling(_, voted_earlier) => @hold_poll(copy voted_earlier)
-    :rebounding(_) => if @ticks >= moves.rebound_ticks { @begin(:ready) }
-    :plodding(_, foothold) => if moves.is_plod_over(
-      foothold,
-      course_of(@progress.stage).stand,
-      @ticks,
-    ) {
-      @begin(:ready)
-    }
+    :rebounding(_) => if @ticks >= moves.rebound_ticks(@progress.stage) { @begin(:ready) }
+    :plodding(_, foothold) => if moves.is_plod_over(foothold, stand, @ticks) { @begin(:ready) }
   }
 }
 
@@ -154,7 +150,7 @@ pub fn Game.pose(self) -> Pair {
     :ready => Pair.standing_at(course.stand)
     :flying(flight) => flight.pair
     :dangling(from, _) => moves.dangle(from, course, @ticks)
-    :rebounding(from) => moves.rebound(from, course.stand, @ticks)
+    :rebounding(from) => moves.rebound(from, @progress.stage, @ticks)
     :plodding(from, foothold) => moves.plod(from, foothold, course.stand, @ticks)
   }
 }

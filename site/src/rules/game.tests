@@ -111,3 +111,20 @@ test "the line that's drawn keeps step with the ballots, even across a reload" (
     expect game.line_moved_at(:saltgate) == 0.0 and game.line_moved_at(:millstone) > 5.0
   }
 }
+
+test "the pair never jump from place to place between phases" (
+  stage: Stage,
+  aim: Aim,
+  is_sure: Bool,
+) {
+  var game = Game(Progress(stage))
+  game.throw(if is_sure { game.course().sure_aim else aim } else { aim })
+  for tick in 0..3000 {
+    before = game.pose()
+    if tick == 1400 + aim.degrees { game.let_go() }
+    game.tick()
+    if game.ticks > 1 { continue }
+    expect (game.pose().mule.position - before.mule.position).length() < 30.0
+    expect (game.pose().box.position - before.box.position).length() < 30.0
+  }
+}

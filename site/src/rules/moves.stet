@@ -3,9 +3,9 @@
 import math { pi, tau }
 import ./land { Course, ground_at }
 import ./pair { Body, Pair, box_radius, mule_radius, saddle, tick_seconds, unwound }
+import ./route { Stage }
 import ./vector { Vector }
 
-pub const rebound_ticks = 150
 pub const swing_ticks = 400
 const settle_ticks = 100
 
@@ -16,10 +16,15 @@ const box_drop = 52.0
 const mule_drop = 270.0
 const swing_radians = 1.1
 
-// The pair bounce back to `stand` from wherever a throw left them.
-pub fn rebound(from: Pair, stand: Vector, ticks: Int) -> Pair {
-  share = share_of(ticks, rebound_ticks)
-  with_box_snapping_home(hop(from.mule, stand.x, share), from, share)
+// It's a long way back from the last flight.
+pub fn rebound_ticks(stage: Stage) -> Int {
+  if stage == :descent { 400 } else { 160 }
+}
+
+// The pair bounce back to the stage's ledge from wherever a throw left them, gathering speed.
+pub fn rebound(from: Pair, stage: Stage, ticks: Int) -> Pair {
+  share = share_of(ticks, rebound_ticks(stage))
+  with_box_snapping_home(hop(from.mule, land.course_of(stage).stand.x, share * share), from, share)
 }
 
 // The mule finds its feet at `foothold`, and walks on to `stand`.

@@ -2,7 +2,6 @@ import ./aim { Aim }
 import ./flight { Flight }
 import ./land { course_of }
 import ./progress { Progress }
-import ./route { Stage }
 
 fn is_same_place(a: Pair, b: Pair) -> Bool {
   (a.mule.position - b.mule.position).length() + (a.box.position - b.box.position).length() < 1.0
@@ -15,9 +14,9 @@ test "a rebound starts where the throw ended, and ends upright on the ledge" (
   var flight = Flight(Progress(stage), aim)
   _ = flight.finish()
   stand = course_of(stage).stand
-  expect is_same_place(rebound(flight.pair, stand, 0), flight.pair)
+  expect is_same_place(rebound(flight.pair, stage, 0), flight.pair)
 
-  end = rebound(flight.pair, stand, rebound_ticks)
+  end = rebound(flight.pair, stage, rebound_ticks(stage))
   expect is_same_place(end, Pair.standing_at(stand)) and end.mule.turn == 0.0
 }
 
