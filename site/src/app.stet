@@ -35,19 +35,6 @@ view Buttons() {
     <button on.click={sound.toggle()}>
       if sound.is_on { "Sound on" } else { "Sound off" }
     </button>
-    <button on.click={await ask_to_start_again()}>"Start again"</button>
+    <button on.click={play.ask_to_start_again()}>"Start again"</button>
   </div>
-}
-
-fn ask_to_start_again() {
-  detail = "This election will be called off, and the mule will set out with an empty box."
-  if await dialog.confirm(
-    "Start again?",
-    detail: detail,
-    accept: "Call a new election",
-    decline: "Carry on",
-    is_destructive: true,
-  ) {
-    play.start_again()
-  }
 }

@@ -1,5 +1,6 @@
 // The state of the game that's being played, and what a player can do to it.
 import storage
+import widgets/dialog
 import ./cues { cue_between }
 import ./rules/aim { Aim }
 import ./rules/count { Flower }
@@ -27,6 +28,21 @@ var unspent_seconds = 0.0
 fn resume() {
   @game = Game(@journal.progress)
   relax()
+}
+
+pub action ask_to_start_again() {
+  skip if running
+
+  relax()
+  if await dialog.confirm(
+    "Start again?",
+    detail: "This election will be called off, and the mule will set out with an empty box.",
+    accept: "Call a new election",
+    decline: "Carry on",
+    is_destructive: true,
+  ) {
+    start_again()
+  }
 }
 
 pub fn start_again() {
@@ -114,7 +130,7 @@ pub fn lift(event: PointerEvent) {
 }
 
 pub fn key_down(event: KeyEvent) {
-  if event.ctrl or event.alt or event.meta { return }
+  if event.ctrl or event.alt or event.meta or ask_to_start_again.running { return }
   match event.key {
     "ArrowUp" => nudge(1, 0)
     "ArrowDown" => nudge(-1, 0)
