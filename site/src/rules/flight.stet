@@ -42,6 +42,20 @@ pub fn Flight.tick(edit self) -> Outcome? {
   // No flight lasts for ever, however the pair are wedged.
   claim if result is none { 0 <= @ticks_left < old @ticks_left }
 
+  // Nothing is gained or shed in the air.
+  claim @stage == old @stage and @box_kg == old @box_kg and @target == old @target
+
+  // A box that's thrown at a ring is caught just when it comes within reach of it in time.
+  claim (result == :caught)
+    == (@target == :ring
+      and old @ticks_left > 0
+      and course_of(@stage).ring is some(ring)
+      and (@pair.box.position - ring).length() <= ring_reach)
+
+  // A crossing is made just when the mule, or a box that outweighs it, touches the far ledge.
+  claim (result == :landed)
+    == (@target == :far_ledge and old @ticks_left > 0 and will_touch_far_ledge(old self))
+
   if @ticks_left <= 0 { return :missed }
   @ticks_left -= 1
 
@@ -53,6 +67,26 @@ pub fn Flight.tick(edit self) -> Outcome? {
   if touches.box is not none or @tumble_left < tumble_ticks { @tumble_left -= 1 }
   if @tumble_left < 0 and not @is_about_to_land() { return :missed }
   none
+}
+
+// What the next tick will return. It's for claims, which can't make a call that edits.
+pub fn Flight.next_outcome(self) -> Outcome? {
+  var flight = copy self
+  flight.tick()
+}
+
+fn Flight.next_touches(self) -> Touches {
+  var pair = copy @pair
+  pair.tick(@box_kg)
+}
+
+spec fn will_touch_far_ledge(flight: Flight) -> Bool {
+  ledge = course_of(flight.stage).far_ledge else return false
+  touches = flight.next_touches()
+  (touches.mule is some(hoof) and ledge.left <= hoof.x <= ledge.right)
+    or (flight.box_kg > mule_kg
+      and touches.box is some(corner)
+      and ledge.left <= corner.x <= ledge.right)
 }
 
 fn Flight.is_about_to_land(self) -> Bool {

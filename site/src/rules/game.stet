@@ -28,6 +28,29 @@ pub type Game {
   // The misses at this stage.
   pub readonly misses: Int = 0,
 }
+  claim suits(@phase, @progress)
+  // There's no way past a stage but to earn it.
+  claim every pub method {
+    if @progress.stage != old @progress.stage { has_earned_passage(old self) }
+  }
+
+// What flies is this box, with the ballots that are in it, over this stage. It's bound for the far
+// ledge only when nobody is left to vote.
+spec fn suits(phase: Phase, progress: Progress) -> Bool {
+  :flying(flight) = phase else return true
+  flight.stage == progress.stage
+    and flight.box_kg == box_kg(progress.ballots)
+    and (flight.target == :ring or not progress.has_voters_waiting())
+}
+
+// A gorge is passed by landing beyond it, and any other stage by finishing its poll.
+spec fn has_earned_passage(game: Game) -> Bool {
+  if game.course().far_ledge is not none {
+    return game.phase is :flying(flight) and flight.next_outcome() == :landed
+  }
+
+  game.phase is :dangling(_, _) and not game.progress.has_voters_waiting()
+}
 
 // Takes up a journey. If a village was partway through voting, the box is back on its ring.
 pub fn Game.new(progress: Progress) -> Game {
@@ -89,6 +112,16 @@ pub fn Game.tick(edit self) {
   // No stage is skipped, or has to be done again.
   claim @progress.stage == old @progress.stage or @progress.stage == (old @progress.stage).next()
 
+  // A miss leads to a rebound, a catch to a poll, and a landing to the next stage.
+  claim if old @phase is :flying(flight) {
+    match flight.next_outcome() {
+      none => @phase is :flying(rest) and 0 <= rest.ticks_left < flight.ticks_left
+      some(:missed) => @phase is :rebounding(_) and @ticks == 0 and @misses == old @misses + 1
+      some(:caught) => @phase is :dangling(_, _) and @progress == old @progress
+      some(:landed) => @phase is :plodding(_, _) and @progress.stage == (old @progress.stage).next()
+    }
+  }
+
   // A miss costs nothing, and soon leads to another throw from the same ledge.
   claim if @phase is :rebounding(_) or old @phase is :rebounding(_) { @progress == old @progress }
   claim if old @phase is :rebounding(_) {
@@ -108,6 +141,8 @@ pub fn Game.tick(edit self) {
 }
 
 fn Game.begin(edit self, take phase: Phase) {
+  proved require suits(phase, @progress)
+
   @phase = phase
   @ticks = 0
 }
@@ -124,6 +159,8 @@ fn Game.end_flight(edit self, pair: Pair, outcome: Outcome) {
 }
 
 fn Game.hold_poll(edit self, voted_earlier: Int) {
+  proved require @phase is :dangling(_, earlier) and earlier == voted_earlier
+
   turn = @progress.voted_at(@progress.stage) - voted_earlier + 1
   if @ticks < opening_ticks + turn * ticks_per_voter { return }
   if @progress.has_voters_waiting() {
