@@ -3,7 +3,7 @@ import ./aim { Aim }
 import ./flight { Flight, Outcome }
 import ./land { Course, course_of }
 import ./moves
-import ./pair { Pair }
+import ./pair { Pair, ticks_per_second }
 import ./progress { Progress }
 import ./route { Stage, box_kg }
 
@@ -28,19 +28,37 @@ pub type Game {
   // The misses at this stage.
   pub readonly misses: Int = 0,
 }
-  claim suits(@phase, @progress)
+  claim @ticks >= 0 and suits(@phase, @progress)
   // There's no way past a stage but to earn it.
   claim every pub method {
     if @progress.stage != old @progress.stage { has_earned_passage(old self) }
   }
 
-// What flies is this box, with the ballots that are in it, over this stage. It's bound for the far
-// ledge only when nobody is left to vote.
 spec fn suits(phase: Phase, progress: Progress) -> Bool {
-  :flying(flight) = phase else return true
-  flight.stage == progress.stage
-    and flight.box_kg == box_kg(progress.ballots)
-    and (flight.target == :ring or not progress.has_voters_waiting())
+  stage = progress.stage
+  match phase {
+    // What flies is this box, with the ballots that are in it, over this stage. It's bound for the
+    // far ledge only when nobody is left to vote.
+    :flying(flight) => flight.stage == stage
+      and flight.box_kg == box_kg(progress.ballots)
+      and (flight.target == :ring or not progress.has_voters_waiting())
+    :dangling(_, earlier) => stage.voters > 0 and 0 <= earlier <= progress.voted_at(stage)
+    :plodding(_, foothold) => moves.is_short_walk(foothold, course_of(stage).stand)
+    :ready | :rebounding(_) => true
+  }
+}
+
+// Over a gorge, the poll ends with the last ballot, and the mule then swings until it's let go.
+spec fn is_polling(game: Game) -> Bool {
+  game.phase is :dangling(_, _)
+    and (game.progress.has_voters_waiting() or game.course().far_ledge is none)
+}
+
+// The most that a poll can have left to run. Once its time is up, each tick takes a ballot.
+spec fn poll_ticks_left(game: Game) -> Int {
+  voters = game.progress.stage.voters
+  waiting = voters - game.progress.voted_at(game.progress.stage)
+  max(opening_ticks + (voters + 1) * ticks_per_voter - game.ticks, 0) + waiting
 }
 
 // A gorge is passed by landing beyond it, and any other stage by finishing its poll.
@@ -129,6 +147,26 @@ pub fn Game.tick(edit self) {
       or (@phase is :rebounding(_) and old @ticks < @ticks < moves.rebound_ticks(@progress.stage))
   }
 
+  // A poll is over within nine seconds, and only when everyone has voted.
+  claim if is_polling(old self) {
+    if is_polling(self) {
+      0 <= poll_ticks_left(self) < poll_ticks_left(old self) < 9 * ticks_per_second
+    } else if (old @course().far_ledge) is none {
+      @phase is :plodding(_, _) and @progress.stage == (old @progress.stage).next()
+    } else {
+      @release() is not none
+    }
+  }
+
+  // A plod is over within eight, and leaves the pair ready for what's next.
+  claim if old @phase is :plodding(_, _) {
+    @phase is :ready or (@phase is :plodding(_, _) and old @ticks < @ticks < 8 * ticks_per_second)
+  }
+
+  // The game waits for a throw, or for a swing to be let go, as long as the player likes.
+  claim if old @phase is :ready { @phase is :ready }
+  claim if old @release() is not none { @release() is not none and @ticks == old @ticks + 1 }
+
   @ticks += 1
   stand = course_of(@progress.stage).stand
   match edit @phase {
@@ -148,6 +186,9 @@ fn Game.begin(edit self, take phase: Phase) {
 }
 
 fn Game.end_flight(edit self, pair: Pair, outcome: Outcome) {
+  proved require if outcome == :caught { @progress.stage.voters > 0 }
+  proved require if outcome == :landed { can_move_on(@progress) }
+
   match outcome {
     :caught => @begin(:dangling(pair, @progress.voted_at(@progress.stage)))
     :landed => @set_off(pair)
@@ -170,10 +211,17 @@ fn Game.hold_poll(edit self, voted_earlier: Int) {
   }
 }
 
+spec fn can_move_on(progress: Progress) -> Bool {
+  progress.stage != :hall and not progress.has_voters_waiting()
+}
+
 fn Game.set_off(edit self, from: Pair) {
-  @begin(:plodding(from, moves.foothold_for(from.mule, @course())))
-  @progress.move_on()
-  @misses = 0
+  proved require can_move_on(@progress)
+
+  foothold = moves.foothold_for(from.mule, @course())
+  var progress = @progress
+  progress.move_on()
+  self = Game { progress, phase: :plodding(from, foothold) }
 }
 
 // Where the mule and the box are now.

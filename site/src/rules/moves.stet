@@ -2,7 +2,9 @@
 // ticks, so it always ends in the same place.
 import math { pi, tau }
 import ./land { Course, ground_at }
-import ./pair { Body, Pair, box_radius, mule_radius, saddle, tick_seconds, unwound }
+import ./pair {
+  Body, Pair, box_radius, mule_radius, saddle, tick_seconds, ticks_per_second, unwound,
+}
 import ./route { Stage }
 import ./vector { Vector }
 
@@ -39,7 +41,13 @@ pub fn plod(from: Pair, foothold: F64, stand: Vector, ticks: Int) -> Pair {
   walking
 }
 
+pub spec fn is_short_walk(foothold: F64, stand: Vector) -> Bool {
+  0.0 <= stand.x <= 100_000.0 and stand.x - 1500.0 <= foothold <= stand.x
+}
+
 pub fn is_plod_over(foothold: F64, stand: Vector, ticks: Int) -> Bool {
+  claim if is_short_walk(foothold, stand) and ticks >= 8 * ticks_per_second { result }
+
   plodded_to(foothold, ticks) >= stand.x
 }
 
@@ -50,7 +58,10 @@ fn plodded_to(foothold: F64, ticks: Int) -> F64 {
 // The place on the path where a moving mule comes to rest.
 pub fn foothold_for(mule: Body, course: Course) -> F64 {
   first = if course.far_ledge is some(ledge) { ledge.left + 70.0 } else { course.stand.x }
-  (mule.position.x + mule.velocity.x * 0.25).clamp(first, course.next_stand.x)
+  skid = mule.position.x + mule.velocity.x * 0.25
+
+  // `clamp` would let a NaN through, and a plod from there would never end.
+  skid.max_ignoring_nan(first).min_ignoring_nan(course.next_stand.x)
 }
 
 // The box hangs from the village's ring. The mule waits on the path, or swings if there isn't one.

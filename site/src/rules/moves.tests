@@ -26,3 +26,9 @@ test "the mule swings from behind the ring to ahead of it, and is fastest at the
   expect swing(Vector {}, 0).mule.velocity.length() == 0.0
   expect swing(Vector {}, swing_ticks / 4).mule.velocity.x > 500.0
 }
+
+test "a plod ends even if the mule's place is no number" {
+  course = course_of(:saltgate)
+  foothold = foothold_for(Body { position: Vector(F64.nan(), 0.0) }, course)
+  expect is_plod_over(foothold, course.next_stand, 900)
+}
