@@ -35,16 +35,17 @@ pub type Game {
   }
 
 spec fn suits(phase: Phase, progress: Progress) -> Bool {
-  stage = progress.stage
+  (stage, voted) = (progress.stage, progress.voted_at(progress.stage))
+  may_cross = voted == stage.voters and course_of(stage).far_ledge is not none
   match phase {
-    // What flies is this box, with the ballots that are in it, over this stage. It's bound for the
-    // far ledge only when nobody is left to vote.
+    // A throw is made before a poll or after a missed swing, and reach.stet tries both.
+    :ready | :rebounding(_) => voted == 0 or may_cross
+    // What flies is this box, with the ballots that are in it, over this stage.
     :flying(flight) => flight.stage == stage
       and flight.box_kg == box_kg(progress.ballots)
-      and (flight.target == :ring or not progress.has_voters_waiting())
-    :dangling(_, earlier) => stage.voters > 0 and 0 <= earlier <= progress.voted_at(stage)
-    :plodding(_, foothold) => moves.is_short_walk(foothold, course_of(stage).stand)
-    :ready | :rebounding(_) => true
+      and (may_cross or (voted == 0 and flight.target == :ring))
+    :dangling(_, earlier) => stage.voters > 0 and 0 <= earlier <= voted
+    :plodding(_, foothold) => voted == 0 and moves.is_short_walk(foothold, course_of(stage).stand)
   }
 }
 
@@ -55,7 +56,7 @@ spec fn is_polling(game: Game) -> Bool {
 }
 
 // The most that a poll can have left to run. Once its time is up, each tick takes a ballot.
-spec fn poll_ticks_left(game: Game) -> Int {
+pub spec fn poll_ticks_left(game: Game) -> Int {
   voters = game.progress.stage.voters
   waiting = voters - game.progress.voted_at(game.progress.stage)
   max(opening_ticks + (voters + 1) * ticks_per_voter - game.ticks, 0) + waiting
@@ -96,11 +97,26 @@ pub fn Game.throw(edit self, aim: Aim) {
   claim @progress == old @progress
   claim if not old @can_throw() { identical(self, old self) }
 
+  // A throw flies the same however long the player has waited, and however often they've missed.
+  claim if old @can_throw() {
+    @phase is :flying(flight) and identical(flight, Flight(@progress, aim))
+  }
+
   if @can_throw() { @begin(:flying(Flight(@progress, aim))) }
 }
 
 // The flight that letting go of a ring over a gorge would start, if that's allowed now.
 pub fn Game.release(self) -> Flight? {
+  // Every swing is the same as the one before, so a moment that works comes round again.
+  claim if result is some(flight) {
+    @course().ring is some(ring) and identical(flight, Flight {
+      stage: @progress.stage,
+      box_kg: box_kg(@progress.ballots),
+      pair: moves.swing(ring, @ticks % moves.swing_ticks),
+      target: :far_ledge,
+    })
+  }
+
   if @phase is not :dangling(_, _) or @progress.has_voters_waiting() { return none }
   if @course().far_ledge is none or @ticks < opening_ticks { return none }
   pair = moves.swing(try @course().ring, @ticks)
@@ -115,6 +131,9 @@ pub fn Game.is_crossing(self) -> Bool {
 
 pub fn Game.let_go(edit self) {
   claim @progress == old @progress
+  claim if old @release() is some(offered) {
+    @phase is :flying(flight) and identical(flight, offered)
+  }
 
   // The box can't be snatched away from someone who is waiting to vote.
   claim if old @progress.has_voters_waiting() { identical(self, old self) }
@@ -186,6 +205,7 @@ fn Game.begin(edit self, take phase: Phase) {
 }
 
 fn Game.end_flight(edit self, pair: Pair, outcome: Outcome) {
+  proved require @phase is :flying(_)
   proved require if outcome == :caught { @progress.stage.voters > 0 }
   proved require if outcome == :landed { can_move_on(@progress) }
 

@@ -1,15 +1,91 @@
-// The proof that the route can be traveled. The compiler flies each stage's sure throw.
-import ./flight { Flight }
+// The proof that the route can be traveled. The compiler plays the game itself, by the methods that
+// the page calls, and these claims are about how it got on.
+import ./game { Game, poll_ticks_left }
 import ./land { course_of }
+import ./moves { swing_ticks }
+import ./pair { ticks_per_second }
 import ./progress { Progress }
 import ./route { Stage }
 
-const out_of_reach = Stage.all.count(stage => stage != :hall and not is_within_reach(stage))
+const delivered = play_from_the_start()
+
+const swings =
+  Stage.all.filter(stage => stage.voters > 0 and course_of(stage).far_ledge is not none)
+
+const is_every_swing_forgiving = swings.all(can_cross_after_a_missed_swing)
 
 // Every village and ledge can be reached with the weight that was gathered before it.
-claim out_of_reach == 0
+claim delivered == 49
 
-fn is_within_reach(stage: Stage) -> Bool {
-  var flight = Flight(Progress(stage), course_of(stage).sure_aim else return false)
-  flight.finish() == (if stage.voters > 0 { :caught } else { :landed })
+// A missed swing strands nobody, though the box is heavier when it's thrown at that ring again.
+claim is_every_swing_forgiving
+
+// Returns the number of ballots that reach the hall, or none if a stage isn't passed at first try.
+fn play_from_the_start() -> Int? {
+  var game = Game(Progress(:apricot_terrace))
+  while not game.is_delivered() {
+    if not pass_stage(edit game) { return none }
+  }
+
+  game.progress.ballots
+}
+
+fn can_cross_after_a_missed_swing(stage: Stage) -> Bool {
+  var game = Game(Progress(stage))
+  throw_surely(edit game)
+  let_go_when(edit game, is_landing: false)
+  game.misses == 1 and not game.progress.has_voters_waiting() and pass_stage(edit game)
+}
+
+fn pass_stage(edit game: Game) -> Bool {
+  next = game.progress.stage.next()
+  throw_surely(edit game)
+  let_go_when(edit game, is_landing: true)
+  game.progress.stage == next
+}
+
+fn throw_surely(edit game: Game) {
+  game.throw(game.course().sure_aim else return)
+  watch(edit game)
+}
+
+// If the mule is swinging, lets go at the first moment that leads to a landing, or to a miss.
+fn let_go_when(edit game: Game, is_landing: Bool) {
+  for _ in 0..swing_ticks {
+    var flight = game.release() else return
+    if (flight.finish() == :landed) == is_landing { break }
+    game.tick()
+  }
+
+  game.let_go()
+  watch(edit game)
+}
+
+// Runs the game until the player has something to do.
+fn watch(edit game: Game) {
+  // Whatever is going on, the player's turn comes round.
+  claim terminates
+
+  while game.phase is not :ready and game.release() is none {
+    decreases (phases_left(game), ticks_left(game))
+
+    game.tick()
+  }
+}
+
+spec fn phases_left(game: Game) -> Int {
+  match game.phase {
+    :flying(_) => 3
+    :dangling(_, _) => 2
+    :rebounding(_) | :plodding(_, _) => 1
+    :ready => 0
+  }
+}
+
+spec fn ticks_left(game: Game) -> Int {
+  match game.phase {
+    :flying(flight) => max(flight.ticks_left, 0)
+    :dangling(_, _) => poll_ticks_left(game)
+    else => max(8 * ticks_per_second - game.ticks, 0)
+  }
 }
