@@ -4,6 +4,7 @@ import browser
 import random
 import ../area { Area }
 import ../rules/game { Game }
+import ../rules/moves { Leap }
 import ../rules/pair { tick_seconds }
 import ../rules/vector { Vector }
 import ./ink { Pen }
@@ -14,8 +15,9 @@ const burst_seconds = 1.2
 pub fn draw(pen: Pen, game: Game, shown: Area, seconds: F64) {
   age = F64(game.ticks) * tick_seconds
   match game.phase {
-    :rebounding(from) if from.is_mule_aloft() => draw_burst(pen, from.mule.position, age)
-    :plodding(from, _) if from.mule.velocity.length() > 0.0 =>
+    :rebounding(Leap { from, .. }) if from.is_mule_aloft() =>
+      draw_burst(pen, from.mule.position, age)
+    :plodding(Leap { from, .. }, _) if from.mule.velocity.length() > 0.0 =>
       draw_burst(pen, from.mule.position, age)
     else => if game.is_delivered() { draw_shower(pen, shown, seconds) }
   }

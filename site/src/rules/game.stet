@@ -2,7 +2,7 @@
 import ./aim { Aim }
 import ./flight { Flight, Outcome }
 import ./land { Course, course_of }
-import ./moves
+import ./moves { Leap }
 import ./pair { Pair, ticks_per_second }
 import ./progress { Progress }
 import ./route { Stage, box_kg }
@@ -17,8 +17,8 @@ pub type Phase =
   | ready
   | flying(Flight)
   | dangling(from: Pair, voted_earlier: Int)
-  | rebounding(from: Pair)
-  | plodding(from: Pair, foothold: F64)
+  | rebounding(leap: Leap)
+  | plodding(leap: Leap, foothold: F64)
 
 pub type Game {
   pub readonly progress: Progress,
@@ -192,8 +192,14 @@ pub fn Game.tick(edit self) {
     :ready => {}
     :flying(flight) => if flight.tick() is some(outcome) { @end_flight(copy flight.pair, outcome) }
     :dangling(_, voted_earlier) => @hold_poll(copy voted_earlier)
-    :rebounding(_) => if @ticks >= moves.rebound_ticks(@progress.stage) { @begin(:ready) }
-    :plodding(_, foothold) => if moves.is_plod_over(foothold, stand, @ticks) { @begin(:ready) }
+    :rebounding(leap) => {
+      leap.tick_rebound(@progress.stage, @ticks)
+      if @ticks >= moves.rebound_ticks(@progress.stage) { @begin(:ready) }
+    }
+    :plodding(leap, foothold) => {
+      leap.tick_plod(foothold, @ticks)
+      if moves.is_plod_over(foothold, stand, @ticks) { @begin(:ready) }
+    }
   }
 }
 
@@ -214,7 +220,7 @@ fn Game.end_flight(edit self, pair: Pair, outcome: Outcome) {
     :landed => @set_off(pair)
     :missed => {
       @misses += 1
-      @begin(:rebounding(pair))
+      @begin(:rebounding(Leap { from: pair }))
     }
   }
 }
@@ -241,7 +247,7 @@ fn Game.set_off(edit self, from: Pair) {
   foothold = moves.foothold_for(from.mule, @course())
   var progress = @progress
   progress.move_on()
-  self = Game { progress, phase: :plodding(from, foothold) }
+  self = Game { progress, phase: :plodding(Leap { from }, foothold) }
 }
 
 // Where the mule and the box are now.
@@ -255,8 +261,8 @@ pub fn Game.pose(self) -> Pair {
     :ready => Pair.standing_at(course.stand)
     :flying(flight) => flight.pair
     :dangling(from, _) => moves.dangle(from, course, @ticks)
-    :rebounding(from) => moves.rebound(from, @progress.stage, @ticks)
-    :plodding(from, foothold) => moves.plod(from, foothold, course.stand, @ticks)
+    :rebounding(leap) => moves.rebound(leap, @progress.stage)
+    :plodding(leap, foothold) => moves.plod(leap, foothold, course.stand, @ticks)
   }
 }
 

@@ -128,3 +128,54 @@ test "the pair never jump from place to place between phases" (
     expect (game.pose().box.position - before.box.position).length() < 30.0
   }
 }
+
+// Like `run_on`, and expects at every tick that neither of the pair jumps or is inside the rock.
+fn run_smoothly(edit game: Game) {
+  var before = game.pose()
+  while game.phase is not :ready and game.release() is none {
+    game.tick()
+    after = game.pose()
+    for (from, to) in [(before.mule, after.mule), (before.box, after.box)] {
+      expect (to.position - from.position).length() < 30.0
+      expect to.position.y < land.ground_at(to.position.x).y
+    }
+
+    before = after
+  }
+}
+
+fn throw_smoothly(stage: Stage, aim: Aim) {
+  var game = Game(Progress(stage))
+  game.throw(aim)
+  run_smoothly(edit game)
+}
+
+test "a rebound or a landing that goes over a cliff doesn't jump" {
+  throw_smoothly(:saltgate, Aim(153, 40))
+  throw_smoothly(:saltgate, Aim(166, 42))
+  throw_smoothly(:last_barley, Aim(127, 99))
+  throw_smoothly(:needle, Aim(68, 88))
+  throw_smoothly(:stair, Aim(36, 98))
+}
+
+test "every tick from one throw to the next is smooth, all across a stage's throws" {
+  set_time_limit(120s)
+  stage = Stage.all[each(0..Int(Stage.hall))]
+  for degrees in 0..=180 by 5 {
+    for strength in 20..=100 by 10 { throw_smoothly(stage, Aim(degrees, strength)) }
+  }
+}
+
+test "any other throw is as smooth" (stage: Stage, aim: Aim) { throw_smoothly(stage, aim) }
+
+test "every tick after a swing is smooth, whenever it's let go" {
+  set_time_limit(120s)
+  var swinging = Game(Progress(each(Stage.swallows_eave, Stage.last_barley)))
+  throw_surely(edit swinging)
+  for _ in 0..moves.swing_ticks {
+    var game = copy swinging
+    game.let_go()
+    run_smoothly(edit game)
+    swinging.tick()
+  }
+}

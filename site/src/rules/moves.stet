@@ -1,5 +1,5 @@
-// What the pair do between flights. Each move is worked out from its starting pose and a count of
-// ticks, so it always ends in the same place.
+// What the pair do between flights. Each move is worked out from its starting pose and how far it
+// has got, so it always ends in the same place.
 import math { pi, tau }
 import ./land { Course, ground_at }
 import ./pair {
@@ -13,6 +13,9 @@ const settle_ticks = 100
 
 const plod_speed = 240.0
 
+// The furthest that a leap carries either of the pair in a tick. The fastest flight goes about 24.
+const longest_step = 26.0
+
 // How far the box hangs below a ring, and the mule below the box.
 const box_drop = 52.0
 const mule_drop = 270.0
@@ -23,18 +26,48 @@ pub fn rebound_ticks(stage: Stage) -> Int {
   if stage == :descent { 400 } else { 160 }
 }
 
+// A leap through the air from the pose `from`, of which `share` has been made. It keeps to the
+// ticks, except that it falls behind for a moment while one of the pair is hauled up a cliff.
+pub data Leap { from: Pair, share: F64 = 0.0 }
+
+// Goes as far toward the share that's `due` as it can without either of the pair jumping.
+fn Leap.advance(edit self, due: F64, pose_of: fn(Leap) -> Pair) {
+  before = pose_of(self)
+  var stride = due - @share
+  for _ in 0..24 {
+    after = pose_of(Leap { from: @from, share: @share + stride })
+    mule_step = (after.mule.position - before.mule.position).length()
+    box_step = (after.box.position - before.box.position).length()
+    if max(mule_step, box_step) <= longest_step { break }
+    stride *= 0.75
+  }
+
+  @share += stride
+}
+
 // The pair bounce back to the stage's ledge from wherever a throw left them, gathering speed.
-pub fn rebound(from: Pair, stage: Stage, ticks: Int) -> Pair {
-  share = share_of(ticks, rebound_ticks(stage))
-  with_box_snapping_home(hop(from.mule, land.course_of(stage).stand.x, share * share), from, share)
+pub fn rebound(leap: Leap, stage: Stage) -> Pair {
+  mule = hop(leap.from.mule, land.course_of(stage).stand.x, leap.share * leap.share)
+  with_box_snapping_home(mule, leap.from, leap.share)
+}
+
+pub fn Leap.tick_rebound(edit self, stage: Stage, ticks: Int) {
+  @advance(share_of(ticks, rebound_ticks(stage)), leap => rebound(leap, stage))
+}
+
+fn settle(leap: Leap, foothold: F64) -> Pair {
+  with_box_snapping_home(hop(leap.from.mule, foothold, leap.share), leap.from, leap.share)
+}
+
+pub fn Leap.tick_plod(edit self, foothold: F64, ticks: Int) {
+  if ticks < settle_ticks {
+    @advance(share_of(ticks, settle_ticks), leap => settle(leap, foothold))
+  }
 }
 
 // The mule finds its feet at `foothold`, and walks on to `stand`.
-pub fn plod(from: Pair, foothold: F64, stand: Vector, ticks: Int) -> Pair {
-  if ticks < settle_ticks {
-    share = share_of(ticks, settle_ticks)
-    return with_box_snapping_home(hop(from.mule, foothold, share), from, share)
-  }
+pub fn plod(leap: Leap, foothold: F64, stand: Vector, ticks: Int) -> Pair {
+  if ticks < settle_ticks { return settle(leap, foothold) }
 
   var walking = Pair.standing_at(ground_at(min(plodded_to(foothold, ticks), stand.x)))
   walking.mule.velocity.x = plod_speed

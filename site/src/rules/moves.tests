@@ -14,9 +14,9 @@ test "a rebound starts where the throw ended, and ends upright on the ledge" (
   var flight = Flight(Progress(stage), aim)
   _ = flight.finish()
   stand = course_of(stage).stand
-  expect is_same_place(rebound(flight.pair, stage, 0), flight.pair)
+  expect is_same_place(rebound(Leap { from: flight.pair }, stage), flight.pair)
 
-  end = rebound(flight.pair, stage, rebound_ticks(stage))
+  end = rebound(Leap { from: flight.pair, share: 1.0 }, stage)
   expect is_same_place(end, Pair.standing_at(stand)) and end.mule.turn == 0.0
 }
 
