@@ -6,6 +6,11 @@ import ./mountains { Mountains }
 import ./play
 import ./sound
 
+// The saved journey is wiped only on the player's yes. Every other change to it goes through
+// `play.save`, which can't set back a box that has yet to reach the hall.
+claim before play.start_again() { dialog.confirm returned true }
+claim never uses Storage.set except [play.start_again, play.save, sound.toggle]
+
 view Page() {
   <main class="packet light" on.keydown={play.key_down(event)} on.keyup={play.key_up(event)}>
     <header>

@@ -26,6 +26,6 @@ pub view Declaration(winner: Flower) {
     <p class="score">
       "Delivered in {play.journal.throws.with_noun("throw", "throws")}. It can be done in {fewest_throws}."
     </p>
-    <button class="primary" on.click={play.start_again()}>"Hold another election"</button>
+    <button class="primary" on.click={play.hold_another_election()}>"Hold another election"</button>
   </section>
 }

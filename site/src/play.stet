@@ -5,7 +5,7 @@ import ./cues { cue_between }
 import ./rules/aim { Aim }
 import ./rules/count { Flower }
 import ./rules/game { Game }
-import ./rules/journal { Journal }
+import ./rules/journal { Entry, Journal }
 import ./rules/pair { tick_seconds }
 import ./rules/vector { Vector }
 import ./sound
@@ -45,8 +45,13 @@ pub action ask_to_start_again() {
   }
 }
 
-pub fn start_again() {
+fn start_again() {
   @saved.set(Journal())
+  resume()
+}
+
+pub fn hold_another_election() {
+  save(:another_election)
   resume()
 }
 
@@ -62,15 +67,14 @@ pub fn advance(seconds: F64) {
 fn tick() {
   before = copy @game
   @game.tick()
-  if @game.progress != before.progress { save() }
+  if @game.progress != before.progress { save(:advance(@game.progress, draw_lot())) }
   if cue_between(before, @game) is some(cue) { sound.play(cue) }
 }
 
-fn save() {
-  progress = copy @game.progress
-  lot = Flower.all[Random.below(2)]
-  @saved.change(it => it.record(progress, lot))
-}
+fn draw_lot() -> Flower { Flower.all[Random.below(2)] }
+
+// The claims in app.stet trust this to change the save only by `Journal.enter`.
+fn save(entry: Entry) { @saved.change(it => it.enter(entry)) }
 
 // Flights are slowed a little so that they can be enjoyed, and a swing can't be hurried.
 fn pace() -> F64 {
@@ -83,7 +87,7 @@ fn throw() {
   sound.wake()
   @game.throw(chosen)
   @last_aim = chosen
-  @saved.change(it => it.throws += 1)
+  save(:throw)
   relax()
 }
 

@@ -68,6 +68,32 @@ test "a tab catches up with another, and drops the pull that it was making" {
   expect text_of(tab, ".aim") == ""
 }
 
+test "a tab that missed another's progress doesn't save over it" {
+  tab = open_game()
+  fling(tab, 40, 80)
+  save_at(tab, :stair, is_heard: false)
+  wait(5s)
+  expect tab.stored(:local, "journal") == `{"progress":{"stage":"stair","ballots":29},"throws":0}`
+  expect tab.is_visible("29 of 49 ballots, sealed")
+}
+
+test "a tab that still shows an old result can't wipe the next election" {
+  tab = open_game(stage: :hall)
+  save_at(tab, :stair, is_heard: false)
+  tab.click("Hold another election")
+  expect tab.stored(:local, "journal") == `{"progress":{"stage":"stair","ballots":29},"throws":0}`
+  expect tab.is_visible("29 of 49 ballots, sealed")
+}
+
+test "two tabs that play at once lose no ballot, and count none twice" {
+  tabs = [open_game(), open_game()]
+  for tab in tabs { fling(tab, 40, 80) }
+  wait(12s)
+  for tab in tabs { expect tab.is_visible("3 of 49 ballots, sealed") }
+  expect tabs[0].stored(:local, "journal")
+    == `{"progress":{"stage":"millstone","ballots":3},"throws":2}`
+}
+
 test "the game goes on when nothing can be saved" {
   tab = open_game()
   tab.set_storage_full(true)

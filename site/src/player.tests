@@ -17,11 +17,11 @@ pub fn open_game(stage: Stage? = none) -> BrowserTab {
   tab
 }
 
-// Saves a journey, as another tab would.
-pub fn save_at(tab: BrowserTab, stage: Stage) {
+// Saves a journey, as another tab would. A tab that's frozen doesn't hear of it.
+pub fn save_at(tab: BrowserTab, stage: Stage, is_heard: Bool = true) {
   var saved = Journal()
-  saved.record(Progress(stage), :blue_poppy)
-  tab.store(:local, "journal", json.encode(saved))
+  saved.enter(:advance(Progress(stage), :blue_poppy))
+  tab.store(:local, "journal", json.encode(saved), is_heard: is_heard)
 }
 
 pub fn pull_back(tab: BrowserTab, degrees: Int, strength: Int) {

@@ -5,18 +5,40 @@ import ./progress { Progress }
 
 pub type Journal {
   pub readonly progress: Progress = Progress(:apricot_terrace),
-  pub throws: Size = 0,
+  pub readonly throws: Size = 0,
   pub readonly winner: Flower? = none,
 }
   // No result exists, even in storage, until the box reaches the hall.
   claim (@winner is none) == (@progress.stage != :hall)
+  // Until the box is at the hall, nothing that's entered can wipe the journey or set it back.
+  claim every method {
+    if old @progress.stage != :hall {
+      @progress.ballots >= old @progress.ballots and Int(@progress.stage) >= Int(old @progress.stage)
+    }
+  }
+
+// `lot` becomes the winner if that progress is the box's arrival at the hall.
+pub type Entry = throw | advance(progress: Progress, lot: Flower) | another_election
 
 pub Journal is Json
 
 pub fn Journal.new() -> Journal { Journal {} }
 
-// `lot` becomes the winner if this is the box's arrival at the hall.
-pub fn Journal.record(edit self, progress: Progress, lot: Flower) {
+pub fn Journal.enter(edit self, entry: Entry) {
+  // Whatever has been gathered is kept.
+  claim if entry is :advance(progress, _) {
+    @progress.ballots >= progress.ballots and Int(@progress.stage) >= Int(progress.stage)
+  }
+
+  match entry {
+    :throw => @throws += 1
+    :advance(progress, lot) => @record(progress, lot)
+    // The tab that asks may be showing an old result, while another is partway up the mountain.
+    :another_election => if @progress.stage == :hall { self = Journal() }
+  }
+}
+
+fn Journal.record(edit self, progress: Progress, lot: Flower) {
   // A tab that has fallen behind can't save over ballots that another has gathered.
   claim @progress.ballots == max(old @progress.ballots, progress.ballots)
   claim if old @winner is not none { @winner == old @winner }
