@@ -126,6 +126,17 @@ dialog {
   pointer-events: none;
 }
 
+.unreadable {
+  position: absolute;
+  inset: auto 0 0;
+  margin: 0;
+  padding: 2px 14px;
+  text-align: center;
+  background: var(--paper);
+  border-top: 3px double var(--black);
+  pointer-events: none;
+}
+
 .declaration {
   position: absolute;
   top: 7%;

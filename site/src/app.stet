@@ -21,6 +21,11 @@ view Page() {
     <div class="plate">
       <Mountains/>
       if play.aim is some(aim) { <output class="aim">{aim.label()}</output> }
+      if play.is_save_unreadable {
+        <p class="unreadable" role="alert">
+          "The saved journey can’t be read, and has been left as it is. This one won’t be saved unless you choose “Start again”."
+        </p>
+      }
       if play.game.is_delivered() and play.journal.winner is some(winner) {
         <div on.keydown={keep_space(event)}><Declaration winner={winner}/></div>
       }

@@ -10,11 +10,18 @@ import ./rules/pair { tick_seconds }
 import ./rules/vector { Vector }
 import ./sound
 
+const save_key = "journal"
+
 data Drag { pointer: Int, origin: Vector }
 
-live saved = storage.slot("journal", Journal(), on.outside_change: resume())
+live saved =
+  storage.slot(save_key, Journal(), from_text: Journal.from_text, on.outside_change: resume())
 
-pub live journal = @saved.value
+// A save that can't be read is left as it is, and the journey goes on in this copy.
+var in_memory = @saved.value
+pub live is_save_unreadable = @saved.is_unreadable
+
+pub live journal = if @is_save_unreadable { @in_memory } else { @saved.value }
 pub var game = Game(@journal.progress)
 
 // How the box is pulled back, if it is.
@@ -26,6 +33,7 @@ var is_hurrying = false
 var unspent_seconds = 0.0
 
 fn resume() {
+  @in_memory = @journal
   @game = Game(@journal.progress)
   relax()
 }
@@ -46,7 +54,11 @@ pub action ask_to_start_again() {
 }
 
 fn start_again() {
+  // The slot already shows a new journal in place of an unreadable one, so `set` would write
+  // nothing.
+  if @is_save_unreadable { _ = Storage.set(:local, save_key, none) }
   @saved.set(Journal())
+  @in_memory = Journal()
   resume()
 }
 
@@ -74,7 +86,11 @@ fn tick() {
 fn draw_lot() -> Flower { Flower.all[Random.below(2)] }
 
 // The claims in app.stet trust this to change the save only by `Journal.enter`.
-fn save(entry: Entry) { @saved.change(it => it.enter(entry)) }
+fn save(entry: Entry) {
+  @saved.read_again()
+  @in_memory.enter(entry)
+  if not @is_save_unreadable { @saved.change(it => it.enter(entry)) }
+}
 
 // Flights are slowed a little so that they can be enjoyed, and a swing can't be hurried.
 fn pace() -> F64 {

@@ -104,6 +104,47 @@ test "the game goes on when nothing can be saved" {
   expect tab.is_visible("8 of 49 ballots, sealed") and text_of(tab, ".throws") == "2 throws"
 }
 
+test "a save with a damaged count of throws keeps its ballots" {
+  tab = open_game()
+  tab.store(:local, "journal", `{"progress":{"stage":"stair","ballots":29},"throws":-1}`)
+  tab.reload()
+  expect tab.is_visible("29 of 49 ballots, sealed") and tab.count(css(".unreadable")) == 0
+  fling(tab, 62, 100)
+  expect tab.stored(:local, "journal") == `{"progress":{"stage":"stair","ballots":29},"throws":1}`
+}
+
+const torn_save = `{"progress":{"stage":"stair","ballots":29},"thr`
+
+test "a save that can't be read is reported, and only a yes writes over it" {
+  tab = open_game()
+  tab.store(:local, "journal", torn_save)
+  tab.reload()
+  expect tab.has_text(css(".unreadable"), "The saved journey can’t be read")
+
+  fling(tab, 40, 80)
+  wait(5s)
+  tab.click("Start again")
+  tab.click("Carry on")
+  expect tab.is_visible("3 of 49 ballots, sealed") and text_of(tab, ".throws") == "1 throw"
+  expect tab.stored(:local, "journal") == torn_save
+
+  tab.click("Start again")
+  tab.click("Call a new election")
+  expect tab.is_visible("0 of 49 ballots, sealed") and tab.count(css(".unreadable")) == 0
+  fling(tab, 40, 80)
+  expect tab.stored(:local, "journal")
+    == `{"progress":{"stage":"apricot_terrace","ballots":0},"throws":1}`
+}
+
+test "a save that's torn during play is left alone, and the box still reaches the count" {
+  tab = open_game(stage: :descent)
+  tab.store(:local, "journal", torn_save, is_heard: each(true, false))
+  fling(tab, 28, 100)
+  expect becomes_true(15s, () => tab.is_visible("Carried by one vote"))
+  tab.click("Hold another election")
+  expect tab.is_visible("0 of 49 ballots, sealed") and tab.stored(:local, "journal") == torn_save
+}
+
 test "starting again asks first" {
   tab = open_game(stage: :brook)
   tab.click("Start again")

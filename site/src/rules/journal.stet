@@ -13,16 +13,35 @@ pub type Journal {
   // Until the box is at the hall, nothing that's entered can wipe the journey or set it back.
   claim every method {
     if old @progress.stage != :hall {
-      @progress.ballots >= old @progress.ballots and Int(@progress.stage) >= Int(old @progress.stage)
+      @progress.ballots >= old @progress.ballots
+        and Int(@progress.stage) >= Int(old @progress.stage)
     }
   }
 
 // `lot` becomes the winner if that progress is the box's arrival at the hall.
 pub type Entry = throw | advance(progress: Progress, lot: Flower) | another_election
 
-pub Journal is Json
+pub Journal is Json { is_saved = true }
 
 pub fn Journal.new() -> Journal { Journal {} }
+
+// Reads a save, or what can be rescued of a damaged one. It's none unless the stage and the ballots
+// are there, and agree.
+pub fn Journal.from_text(text: Str) -> Journal? {
+  saved = json.parse(text) catch _ { return none }
+  progress = saved.at("progress").decode<Progress>() catch _ { return none }
+  if json.try_decode<Journal>(text) is some(whole) { return whole }
+
+  throws = saved.at("throws").decode<Size>() catch _ { 0 }
+  if progress.stage != :hall { return Journal { progress, throws } }
+
+  // If the result has been lost, the last flight is flown again, with every ballot.
+  winner = saved.at("winner").decode<Flower>() catch _ {
+    return Journal { progress: Progress(:descent), throws }
+  }
+
+  Journal { progress, throws, winner }
+}
 
 pub fn Journal.enter(edit self, entry: Entry) {
   // Whatever has been gathered is kept.
@@ -31,7 +50,7 @@ pub fn Journal.enter(edit self, entry: Entry) {
   }
 
   match entry {
-    :throw => @throws += 1
+    :throw => @throws = Size.of(@throws + 1) else @throws
     :advance(progress, lot) => @record(progress, lot)
     // The tab that asks may be showing an old result, while another is partway up the mountain.
     :another_election => if @progress.stage == :hall { self = Journal() }
