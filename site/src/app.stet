@@ -2,14 +2,25 @@
 import widgets/dialog
 import ./declaration { Declaration }
 import ./label { Label }
+import ./lot { FairLot, Lot }
 import ./mountains { Mountains }
 import ./play
-import ./sound
+import ./rules/journal { Journal }
+import ./sound { Speaker, WebAudio }
+
+with Lot = FairLot {}
+with Speaker = WebAudio {}
 
 // The saved journey is wiped only on the player's yes. Every other change to it goes through
 // `play.save`, which can't set back a box that has yet to reach the hall.
 claim before play.start_again() { dialog.confirm returned true }
 claim never uses Storage.set except [play.start_again, play.save, sound.toggle]
+
+// The lot is the only thing that's left to chance, so no voter is given a choice to reveal. Nothing
+// but the notice at the hall asks how it fell: not the picture, the label or the sound.
+claim never uses Random except [FairLot.draw]
+claim never uses FairLot.draw except [play.save_progress]
+claim never uses Journal.declared_winner except [Declaration]
 
 view Page() {
   <main class="packet light" on.keydown={play.key_down(event)} on.keyup={play.key_up(event)}>
@@ -26,8 +37,8 @@ view Page() {
           "The saved journey can’t be read, and has been left as it is. This one won’t be saved unless you choose “Start again”."
         </p>
       }
-      if play.game.is_delivered() and play.journal.winner is some(winner) {
-        <div on.keydown={keep_space(event)}><Declaration winner={winner}/></div>
+      if play.game.is_delivered() {
+        <div on.keydown={keep_space(event)}><Declaration/></div>
       }
     </div>
     <Label/>

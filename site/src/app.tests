@@ -1,5 +1,5 @@
-import test_tabs { BrowserTab, becomes_true, css, open_tab, wait }
-import ./player { fling, open_game, text_of }
+import test_tabs { becomes_true, css, open_tab, wait }
+import ./player { fling, open_game, says, swing_across, text_of }
 import ./rules/land { course_of }
 import ./rules/route { Stage }
 
@@ -35,13 +35,4 @@ test "a whole election, from the first throw to the count and round again" {
 
   tab.press_in("Hold another election", "space")
   expect tab.is_visible("0 of 49 ballots, sealed") and tab.count(css(".declaration")) == 0
-}
-
-fn says(tab: BrowserTab, words: Str) -> Bool { tab.has_text(css(".directions"), words) }
-
-// The two polls end at different points in the mule's swing.
-fn swing_across(tab: BrowserTab, stage: Stage) {
-  expect becomes_true(20s, () => says(tab, "Press to let go"))
-  wait(if stage == :swallows_eave { 1250ms } else { 3250ms })
-  tab.press("space")
 }

@@ -6,7 +6,8 @@ import ./rules/route { Stage }
 // There's one throw for each stage before the hall.
 const fewest_throws = Int(Stage.hall)
 
-pub view Declaration(winner: Flower) {
+pub view Declaration() {
+  winner = play.journal.declared_winner() else return
   votes = count.totals(play.game.progress) else return
 
   <section class="declaration" aria-label="The result">

@@ -2,8 +2,8 @@
 import storage
 import widgets/dialog
 import ./cues { cue_between }
+import ./lot { Lot }
 import ./rules/aim { Aim }
-import ./rules/count { Flower }
 import ./rules/game { Game }
 import ./rules/journal { Entry, Journal }
 import ./rules/pair { tick_seconds }
@@ -79,11 +79,11 @@ pub fn advance(seconds: F64) {
 fn tick() {
   before = copy @game
   @game.tick()
-  if @game.progress != before.progress { save(:advance(@game.progress, draw_lot())) }
+  if @game.progress != before.progress { save_progress() }
   if cue_between(before, @game) is some(cue) { sound.play(cue) }
 }
 
-fn draw_lot() -> Flower { Flower.all[Random.below(2)] }
+fn save_progress() { save(:advance(@game.progress, Lot.draw())) }
 
 // The claims in app.stet trust this to change the save only by `Journal.enter`.
 fn save(entry: Entry) {

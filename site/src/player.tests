@@ -1,13 +1,13 @@
 // The things that a person does, for the page tests to share.
 import json
-import test_tabs { BrowserTab, css, open_blank_tab, wait }
+import test_tabs { BrowserTab, becomes_true, css, open_blank_tab, wait }
 import ./rules/journal { Journal }
 import ./rules/progress { Progress }
 import ./rules/route { Stage }
 
 // The game moves in fixed ticks, so it plays the same at a frame rate that's quick to test.
-pub fn open_game(stage: Stage? = none) -> BrowserTab {
-  tab = open_blank_tab()
+pub fn open_game(stage: Stage? = none, browser: Str = "tab") -> BrowserTab {
+  tab = open_blank_tab(browser: browser)
   tab.resize(1000, 640)
   tab.set_frame_rate(4)
   if stage is some(start) { save_at(tab, start) }
@@ -37,3 +37,12 @@ pub fn fling(tab: BrowserTab, degrees: Int, strength: Int) {
 }
 
 pub fn text_of(tab: BrowserTab, selector: Str) -> Text { tab.texts(css(selector)).join(" | ") }
+
+pub fn says(tab: BrowserTab, words: Str) -> Bool { tab.has_text(css(".directions"), words) }
+
+// The two polls end at different points in the mule's swing.
+pub fn swing_across(tab: BrowserTab, stage: Stage) {
+  expect becomes_true(20s, () => says(tab, "Press to let go"))
+  wait(if stage == :swallows_eave { 1250ms } else { 3250ms })
+  tab.press("space")
+}

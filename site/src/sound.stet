@@ -32,6 +32,24 @@ fn tune(pitches: [F64]) {
 }
 
 fn tone(from_pitch: F64, to_pitch: F64, seconds: F64, delay: F64 = 0.0) {
+  Speaker.play(Tone { from_pitch, to_pitch, seconds, delay })
+}
+
+pub data Tone { from_pitch: F64, to_pitch: F64, seconds: F64, delay: F64 }
+
+// It's a port so that a test can listen.
+pub port Speaker {
+  play(tone: Tone)
+}
+
+pub data WebAudio {}
+
+pub WebAudio is Speaker {
+  fn play(self, tone: Tone) { synthesize(tone) }
+}
+
+fn synthesize(note: Tone) {
+  Tone { from_pitch, to_pitch, seconds, delay } = note
   context = @audio else return
   start = context.current_time + delay
   wave = OscillatorNode(context, type: :triangle)

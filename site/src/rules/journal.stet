@@ -6,7 +6,7 @@ import ./progress { Progress }
 pub type Journal {
   pub readonly progress: Progress = Progress(:apricot_terrace),
   pub readonly throws: Size = 0,
-  pub readonly winner: Flower? = none,
+  winner: Flower? = none,
 }
   // No result exists, even in storage, until the box reaches the hall.
   claim (@winner is none) == (@progress.stage != :hall)
@@ -24,6 +24,9 @@ pub type Entry = throw | advance(progress: Progress, lot: Flower) | another_elec
 pub Journal is Json { is_saved = true }
 
 pub fn Journal.new() -> Journal { Journal {} }
+
+// The only way to learn the winner, which app.stet keeps to the notice at the hall.
+pub fn Journal.declared_winner(self) -> Flower? { @winner }
 
 // Reads a save, or what can be rescued of a damaged one. It's none unless the stage and the ballots
 // are there, and agree.
@@ -65,4 +68,22 @@ fn Journal.record(edit self, progress: Progress, lot: Flower) {
   if not @progress.is_behind(progress) { return }
   @progress = progress
   if progress.stage == :hall { @winner = lot }
+}
+
+// Until the hall, the journal is the same whichever flower is drawn. Even there, it differs only in
+// its winner. Nothing calls this, since it's here to be proved.
+pub fn keeps_the_lot_secret(
+  journal: Journal,
+  progress: Progress,
+  one: Flower,
+  other: Flower,
+) -> Bool {
+  claim result
+
+  var first = copy journal, second = copy journal
+  first.enter(:advance(progress, one))
+  second.enter(:advance(progress, other))
+  first.progress == second.progress
+    and first.throws == second.throws
+    and (progress.stage == :hall or first == second)
 }
