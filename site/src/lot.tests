@@ -1,5 +1,5 @@
 import test_tabs { BrowserTab, TabStorageArea, TestColor, css, wait }
-import ./player { fling, open_game, says, swing_across, text_of }
+import ./player { Silence, fling, open_game, says, swing_across, text_of }
 import ./rules/land { course_of }
 import ./rules/route { Stage }
 import ./sound { Speaker, Tone }
@@ -8,12 +8,6 @@ data LoadedLot { winner: Flower }
 
 LoadedLot is Lot {
   fn draw(self) -> Flower { @winner }
-}
-
-data Silence {}
-
-Silence is Speaker {
-  fn play(self, _tone: Tone) {}
 }
 
 // What an onlooker can learn from one frame. Each frame has its colors taken from other places.

@@ -4,6 +4,14 @@ import test_tabs { BrowserTab, becomes_true, css, open_blank_tab, wait }
 import ./rules/journal { Journal }
 import ./rules/progress { Progress }
 import ./rules/route { Stage }
+import ./sound { Speaker, Tone }
+
+// With this as its speaker, a test can read the tones in `Speaker.play.calls`.
+pub data Silence {}
+
+pub Silence is Speaker {
+  fn play(self, _tone: Tone) {}
+}
 
 // The game moves in fixed ticks, so it plays the same at a frame rate that's quick to test.
 pub fn open_game(stage: Stage? = none, browser: Str = "tab") -> BrowserTab {

@@ -98,7 +98,7 @@ pub fn Game.throw(edit self, aim: Aim) {
   claim if not old @can_throw() { identical(self, old self) }
 
   // A throw flies the same however long the player has waited, and however often they've missed.
-  claim if old @can_throw() {
+  claim if old @phase is :ready and @progress.stage != :hall {
     @phase is :flying(flight) and identical(flight, Flight(@progress, aim))
   }
 

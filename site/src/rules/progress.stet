@@ -19,7 +19,11 @@ pub fn Progress.voted_at(self, stage: Stage) -> Int {
   (@ballots - stage.voters_before()).clamp(0, stage.voters)
 }
 
-pub fn Progress.has_voters_waiting(self) -> Bool { @voted_at(@stage) < @stage.voters }
+pub fn Progress.has_voters_waiting(self) -> Bool {
+  claim result == (@ballots < @stage.next().voters_before())
+
+  @voted_at(@stage) < @stage.voters
+}
 
 // Takes the ballot of the next person in the line, if there is one.
 pub fn Progress.take_ballot(edit self) {

@@ -30,10 +30,25 @@ pub type Ballots = Int where 0 <= it <= electorate
 // Every ballot weighs the same, so the box's weight tells nothing but how many it holds.
 pub fn box_kg(ballots: Ballots) -> Int { empty_box_kg + ballots * ballot_kg }
 
+pub proof fn every_ballot_adds_weight(fewer: Ballots, more: Ballots) {
+  claim if fewer < more { box_kg(fewer) < box_kg(more) }
+}
+
 // The journey ends at the hall, which is followed by itself.
-pub fn Stage.next(self) -> Stage { Stage.all.get(Int(self) + 1) else :hall }
+pub fn Stage.next(self) -> Stage {
+  claim Int(result) == (if self == :hall { Int(self) } else { Int(self) + 1 })
+
+  Stage.all.get(Int(self) + 1) else :hall
+}
 
 // How many people live along the route before this stage.
 pub fn Stage.voters_before(self) -> Int {
   Stage.all.sum(other => if Int(other) < Int(self) { other.voters } else { 0 })
+}
+
+// The roll leaves nobody out, and counts nobody twice.
+claim Stage.apricot_terrace.voters_before() == 0
+
+claim every stage: Stage {
+  stage.next().voters_before() == stage.voters_before() + stage.voters
 }

@@ -1,0 +1,14 @@
+import test_tabs { wait }
+import ./player { Silence, fling, open_game }
+
+test "a miss twangs and bounces, unless the sound is off" with test_tabs, Speaker = Silence {} {
+  tab = open_game()
+  fling(tab, 90, 30)
+  wait(6s)
+  expect Speaker.play.calls.map(call => call.args.tone.from_pitch) == [110.0, 80.0]
+
+  tab.click("Sound on")
+  fling(tab, 90, 30)
+  wait(6s)
+  expect Speaker.play.calls.size == 2 and tab.is_visible("2 throws")
+}
