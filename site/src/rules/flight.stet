@@ -69,10 +69,17 @@ pub fn Flight.tick(edit self) -> Outcome? {
   none
 }
 
-// What the next tick will return. It's for claims, which can't make a call that edits.
+// These three say what the next tick will do. They're for claims, which can't make a call that
+// edits.
 pub fn Flight.next_outcome(self) -> Outcome? {
   var flight = copy self
   flight.tick()
+}
+
+pub fn Flight.next_moment(self) -> Flight {
+  var flight = copy self
+  _ = flight.tick()
+  flight
 }
 
 fn Flight.next_touches(self) -> Touches {

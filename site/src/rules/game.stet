@@ -152,7 +152,9 @@ pub fn Game.tick(edit self) {
   // A miss leads to a rebound, a catch to a poll, and a landing to the next stage.
   claim if old @phase is :flying(flight) {
     match flight.next_outcome() {
-      none => @phase is :flying(rest) and 0 <= rest.ticks_left < flight.ticks_left
+      none => @phase is :flying(rest)
+        and identical(rest, flight.next_moment())
+        and 0 <= rest.ticks_left < flight.ticks_left
       some(:missed) => @phase is :rebounding(_) and @ticks == 0 and @misses == old @misses + 1
       some(:caught) => @phase is :dangling(_, _) and @progress == old @progress
       some(:landed) => @phase is :plodding(_, _) and @progress.stage == (old @progress.stage).next()
