@@ -1,5 +1,5 @@
 import test_tabs { becomes_true, css, wait }
-import ./player { fling, open_game, pull_back, save_at, text_of }
+import ./player { fling, open_game, pull_back, save_at, says, text_of }
 
 with test_tabs
 
@@ -92,6 +92,15 @@ test "two tabs that play at once lose no ballot, and count none twice" {
   for tab in tabs { expect tab.is_visible("3 of 49 ballots, sealed") }
   expect tabs[0].stored(:local, "journal")
     == `{"progress":{"stage":"millstone","ballots":3},"throws":2}`
+}
+
+test "a throw in another tab doesn't snatch the box from a village that's about to vote" {
+  (tab, other) = (open_game(), open_game())
+  fling(tab, 40, 80)
+  expect becomes_true(2s, () => says(tab, "The poll is open"))
+  fling(other, 90, 30)
+  wait(5s)
+  expect text_of(tab, ".contents h3") == "3 of 49 ballots, sealed"
 }
 
 test "the game goes on when nothing can be saved" {
