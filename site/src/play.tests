@@ -1,5 +1,5 @@
 import test_tabs { becomes_true, css, wait }
-import ./player { fling, open_game, pull_back, save_at, says, text_of }
+import ./player { enter_elsewhere, fling, open_game, pull_back, save_at, says, text_of }
 
 with test_tabs
 
@@ -101,6 +101,23 @@ test "a throw in another tab doesn't snatch the box from a village that's about 
   fling(other, 90, 30)
   wait(5s)
   expect text_of(tab, ".contents h3") == "3 of 49 ballots, sealed"
+}
+
+test "at no moment of play does another tab's throw change what's going on in this one" {
+  set_time_limit(2m)
+  tab = open_game(stage: :apricot_terrace)
+  for (degrees, strength) in [(90, 30), (90, 30), (40, 80)] {
+    pull_back(tab, degrees, strength)
+    for frame in 0..40 {
+      going_on = text_of(tab, ".aim, .directions")
+      enter_elsewhere(tab, :throw)
+      expect text_of(tab, ".aim, .directions") == going_on
+      if frame == 0 { tab.pointer_up() }
+      wait(250ms)
+    }
+  }
+
+  expect says(tab, "The millers") and text_of(tab, ".throws") == "123 throws"
 }
 
 test "the game goes on when nothing can be saved" {

@@ -1,7 +1,7 @@
 // The things that a person does, for the page tests to share.
 import json
 import test_tabs { BrowserTab, becomes_true, css, open_blank_tab, wait }
-import ./rules/journal { Journal }
+import ./rules/journal { Entry, Journal }
 import ./rules/progress { Progress }
 import ./rules/route { Stage }
 import ./sound { Speaker, Tone }
@@ -30,6 +30,16 @@ pub fn save_at(tab: BrowserTab, stage: Stage, is_heard: Bool = true) {
   var saved = Journal()
   saved.enter(:advance(Progress(stage), :blue_poppy))
   tab.store(:local, "journal", json.encode(saved), is_heard: is_heard)
+}
+
+pub fn stored_journal(tab: BrowserTab) -> Journal {
+  json.decode<Journal>(tab.stored(:local, "journal") else panic("nothing is saved"))
+}
+
+pub fn enter_elsewhere(tab: BrowserTab, entry: Entry) {
+  var saved = stored_journal(tab)
+  saved.enter(entry)
+  tab.store(:local, "journal", json.encode(saved))
 }
 
 pub fn pull_back(tab: BrowserTab, degrees: Int, strength: Int) {
