@@ -15,9 +15,10 @@ const save_key = "journal"
 data Drag { pointer: Int, origin: Vector }
 
 live saved =
-  storage.slot(save_key, Journal(), from_text: Journal.from_text, on.outside_change: resume())
+  storage.slot(save_key, Journal(), from_text: Journal.from_text, on.outside_change: catch_up())
 
-// A save that can't be read is left as it is, and the journey goes on in this copy.
+// The journal as this tab last knew it. A save that can't be read is left as it is, and the journey
+// goes on in this copy.
 var in_memory = @saved.value
 pub live is_save_unreadable = @saved.is_unreadable
 
@@ -31,6 +32,11 @@ var last_aim = Aim(45, 80)
 var drag: Drag? = none
 var is_hurrying = false
 var unspent_seconds = 0.0
+
+// Play goes on undisturbed unless another tab has changed the stage or the ballots.
+fn catch_up() {
+  if @journal.progress == @in_memory.progress { @in_memory = @journal } else { resume() }
+}
 
 fn resume() {
   @in_memory = @journal
