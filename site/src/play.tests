@@ -85,6 +85,15 @@ test "a tab that still shows an old result can't wipe the next election" {
   expect tab.is_visible("29 of 49 ballots, sealed")
 }
 
+test "a last flight that was called off in another tab doesn't end the new election" {
+  tab = open_game(stage: :descent)
+  fling(tab, 28, 100)
+  save_at(tab, :brook, is_heard: false)
+  wait(10s)
+  expect tab.stored(:local, "journal") == `{"progress":{"stage":"brook","ballots":14},"throws":0}`
+  expect tab.is_visible("14 of 49 ballots, sealed")
+}
+
 test "two tabs that play at once lose no ballot, and count none twice" {
   tabs = [open_game(), open_game()]
   for tab in tabs { fling(tab, 40, 80) }
