@@ -25,6 +25,9 @@ pub live is_save_unreadable = @saved.is_unreadable
 pub live journal = if @is_save_unreadable { @in_memory } else { @saved.value }
 pub var game = Game(@journal.progress)
 
+// The journey that's shown is always the one that's kept.
+tested claim @game.progress == @journal.progress
+
 // How the box is pulled back, if it is.
 pub var aim: Aim? = none
 

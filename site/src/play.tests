@@ -94,6 +94,25 @@ test "a last flight that was called off in another tab doesn't end the new elect
   expect tab.is_visible("14 of 49 ballots, sealed")
 }
 
+// Each of these is the next thing that the tab has to save.
+type Deed = throw | ballot | crossing | leaving_village
+
+test "nothing that's done in an election that's been called off counts in the next" {
+  deed = each(Deed.throw, Deed.ballot, Deed.crossing, Deed.leaving_village)
+  tab = open_game(stage: if deed == :crossing { :brook } else { :house_beyond })
+  if deed == :crossing { pull_back(tab, 38, 92) } else { pull_back(tab, 26, 70) }
+  if deed != :throw { tab.pointer_up() }
+  if deed == :leaving_village {
+    expect becomes_true(5s, () => says(tab, "Everyone here has voted"))
+  }
+
+  save_at(tab, :millstone, is_heard: false)
+  if deed == :throw { tab.pointer_up() }
+  expect becomes_true(5s, () => says(tab, "The millers"))
+  expect tab.stored(:local, "journal")
+    == `{"progress":{"stage":"millstone","ballots":3},"throws":0}`
+}
+
 test "two tabs that play at once lose no ballot, and count none twice" {
   tabs = [open_game(), open_game()]
   for tab in tabs { fling(tab, 40, 80) }
