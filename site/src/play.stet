@@ -96,7 +96,11 @@ fn save_progress() { save(:advance(@game.progress, Lot.draw())) }
 
 // The claims in app.stet trust this to change the save only by `Journal.enter`.
 fn save(entry: Entry) {
+  known = copy @journal.progress
   @saved.read_again()
+
+  // If this tab has only now caught up, the entry is out of date, and may be from another election.
+  if @journal.progress != known { return }
   @in_memory.enter(entry)
   if not @is_save_unreadable { @saved.change(it => it.enter(entry)) }
 }
