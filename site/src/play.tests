@@ -1,4 +1,4 @@
-import test_tabs { becomes_true, css, wait }
+import test_tabs { TabStorageArea, becomes_true, css, wait }
 import ./player { enter_elsewhere, fling, open_game, pull_back, save_at, says, text_of }
 
 with test_tabs
@@ -58,6 +58,20 @@ test "a reload in the middle of a poll loses no ballot, and the poll goes on" {
   wait(4s)
   expect tab.stored(:local, "journal")
     == `{"progress":{"stage":"weavers_shelf","ballots":8},"throws":1}`
+}
+
+test "a browser that's killed loses no ballot" {
+  tab = open_game()
+  fling(tab, 40, 80)
+  expect becomes_true(5s, () => tab.is_visible("3 of 49 ballots, sealed"))
+
+  // A crash can take the last minute's writes from every area but one.
+  for area in TabStorageArea.all.filter(area => area != :unsent) {
+    for key in tab.stored_keys(area) { tab.store(area, key, none, is_heard: false) }
+  }
+
+  tab.reload()
+  expect text_of(tab, ".contents h3") == "3 of 49 ballots, sealed"
 }
 
 test "a tab catches up with another, and drops the pull that it was making" {
