@@ -14,8 +14,17 @@ const save_key = "journal"
 
 data Drag { pointer: Int, origin: Vector }
 
-live saved =
-  storage.slot(save_key, Journal(), from_text: Journal.from_text, on.outside_change: catch_up())
+// Earlier versions saved in `:local`. That journey is taken up if there's no newer one.
+var earlier_save = Journal.from_text(Storage.get(:local, save_key) else "") else Journal()
+
+// Only `:unsent` outlasts a crash of the browser.
+live saved = storage.slot(
+  save_key,
+  @earlier_save,
+  from_text: Journal.from_text,
+  area: :unsent,
+  on.outside_change: catch_up(),
+)
 
 // The journal as this tab last knew it. A save that can't be read is left as it is, and the journey
 // goes on in this copy.
@@ -65,7 +74,7 @@ pub action ask_to_start_again() {
 fn start_again() {
   // The slot already shows a new journal in place of an unreadable one, so `set` would write
   // nothing.
-  if @is_save_unreadable { _ = Storage.set(:local, save_key, none) }
+  if @is_save_unreadable { _ = Storage.set(:unsent, save_key, none) }
   @saved.set(Journal())
   @in_memory = Journal()
   resume()

@@ -56,7 +56,7 @@ test "a reload in the middle of a poll loses no ballot, and the poll goes on" {
   tab.reload()
   expect tab.is_visible("5 of 49 ballots, sealed") and text_of(tab, ".throws") == "1 throw"
   wait(4s)
-  expect tab.stored(:local, "journal")
+  expect tab.stored(:unsent, "journal")
     == `{"progress":{"stage":"weavers_shelf","ballots":8},"throws":1}`
 }
 
@@ -74,6 +74,24 @@ test "a browser that's killed loses no ballot" {
   expect text_of(tab, ".contents h3") == "3 of 49 ballots, sealed"
 }
 
+test "a journey that an earlier version saved goes on, until it's called off" {
+  tab = open_game()
+  tab.store(:local, "journal", `{"progress":{"stage":"stair","ballots":29},"throws":9}`)
+  tab.reload()
+  expect text_of(tab, ".throws, .contents h3") == "9 throws | 29 of 49 ballots, sealed"
+  if each(false, true) {
+    fling(tab, 62, 100)
+    tab.reload()
+    expect text_of(tab, ".throws, .contents h3") == "10 throws | 29 of 49 ballots, sealed"
+    if each(false, true) { tab.store(:unsent, "journal", torn_save) }
+  }
+
+  tab.click("Start again")
+  tab.click("Call a new election")
+  tab.reload()
+  expect text_of(tab, ".throws, .contents h3") == "0 throws | 0 of 49 ballots, sealed"
+}
+
 test "a tab catches up with another, and drops the pull that it was making" {
   tab = open_game()
   tab.press("up")
@@ -87,7 +105,7 @@ test "a tab that missed another's progress doesn't save over it" {
   fling(tab, 40, 80)
   save_at(tab, :stair, is_heard: false)
   wait(5s)
-  expect tab.stored(:local, "journal") == `{"progress":{"stage":"stair","ballots":29},"throws":0}`
+  expect tab.stored(:unsent, "journal") == `{"progress":{"stage":"stair","ballots":29},"throws":0}`
   expect tab.is_visible("29 of 49 ballots, sealed")
 }
 
@@ -95,7 +113,7 @@ test "a tab that still shows an old result can't wipe the next election" {
   tab = open_game(stage: :hall)
   save_at(tab, :stair, is_heard: false)
   tab.click("Hold another election")
-  expect tab.stored(:local, "journal") == `{"progress":{"stage":"stair","ballots":29},"throws":0}`
+  expect tab.stored(:unsent, "journal") == `{"progress":{"stage":"stair","ballots":29},"throws":0}`
   expect tab.is_visible("29 of 49 ballots, sealed")
 }
 
@@ -104,7 +122,7 @@ test "a last flight that was called off in another tab doesn't end the new elect
   fling(tab, 28, 100)
   save_at(tab, :brook, is_heard: false)
   wait(10s)
-  expect tab.stored(:local, "journal") == `{"progress":{"stage":"brook","ballots":14},"throws":0}`
+  expect tab.stored(:unsent, "journal") == `{"progress":{"stage":"brook","ballots":14},"throws":0}`
   expect tab.is_visible("14 of 49 ballots, sealed")
 }
 
@@ -123,7 +141,7 @@ test "nothing that's done in an election that's been called off counts in the ne
   save_at(tab, :millstone, is_heard: false)
   if deed == :throw { tab.pointer_up() }
   expect becomes_true(5s, () => says(tab, "The millers"))
-  expect tab.stored(:local, "journal")
+  expect tab.stored(:unsent, "journal")
     == `{"progress":{"stage":"millstone","ballots":3},"throws":0}`
 }
 
@@ -132,7 +150,7 @@ test "two tabs that play at once lose no ballot, and count none twice" {
   for tab in tabs { fling(tab, 40, 80) }
   wait(12s)
   for tab in tabs { expect tab.is_visible("3 of 49 ballots, sealed") }
-  expect tabs[0].stored(:local, "journal")
+  expect tabs[0].stored(:unsent, "journal")
     == `{"progress":{"stage":"millstone","ballots":3},"throws":2}`
 }
 
@@ -174,18 +192,18 @@ test "the game goes on when nothing can be saved" {
 
 test "a save with a damaged count of throws keeps its ballots" {
   tab = open_game()
-  tab.store(:local, "journal", `{"progress":{"stage":"stair","ballots":29},"throws":-1}`)
+  tab.store(:unsent, "journal", `{"progress":{"stage":"stair","ballots":29},"throws":-1}`)
   tab.reload()
   expect tab.is_visible("29 of 49 ballots, sealed") and tab.count(css(".unreadable")) == 0
   fling(tab, 62, 100)
-  expect tab.stored(:local, "journal") == `{"progress":{"stage":"stair","ballots":29},"throws":1}`
+  expect tab.stored(:unsent, "journal") == `{"progress":{"stage":"stair","ballots":29},"throws":1}`
 }
 
 const torn_save = `{"progress":{"stage":"stair","ballots":29},"thr`
 
 test "a save that can't be read is reported, and only a yes writes over it" {
   tab = open_game()
-  tab.store(:local, "journal", torn_save)
+  tab.store(:unsent, "journal", torn_save)
   tab.reload()
   expect tab.has_text(css(".unreadable"), "The saved journey can’t be read")
 
@@ -194,23 +212,23 @@ test "a save that can't be read is reported, and only a yes writes over it" {
   tab.click("Start again")
   tab.click("Carry on")
   expect tab.is_visible("3 of 49 ballots, sealed") and text_of(tab, ".throws") == "1 throw"
-  expect tab.stored(:local, "journal") == torn_save
+  expect tab.stored(:unsent, "journal") == torn_save
 
   tab.click("Start again")
   tab.click("Call a new election")
   expect tab.is_visible("0 of 49 ballots, sealed") and tab.count(css(".unreadable")) == 0
   fling(tab, 40, 80)
-  expect tab.stored(:local, "journal")
+  expect tab.stored(:unsent, "journal")
     == `{"progress":{"stage":"apricot_terrace","ballots":0},"throws":1}`
 }
 
 test "a save that's torn during play is left alone, and the box still reaches the count" {
   tab = open_game(stage: :descent)
-  tab.store(:local, "journal", torn_save, is_heard: each(true, false))
+  tab.store(:unsent, "journal", torn_save, is_heard: each(true, false))
   fling(tab, 28, 100)
   expect becomes_true(15s, () => tab.is_visible("Carried by one vote"))
   tab.click("Hold another election")
-  expect tab.is_visible("0 of 49 ballots, sealed") and tab.stored(:local, "journal") == torn_save
+  expect tab.is_visible("0 of 49 ballots, sealed") and tab.stored(:unsent, "journal") == torn_save
 }
 
 test "starting again asks first" {
@@ -260,14 +278,14 @@ test "a poll goes on behind the question, and only a yes calls it off" {
   tab.click("Start again")
   expect becomes_true(5s, () => tab.is_visible("4 of 49 ballots, sealed"))
   tab.click("Carry on")
-  expect tab.stored(:local, "journal")
+  expect tab.stored(:unsent, "journal")
     == `{"progress":{"stage":"millstone","ballots":4},"throws":1}`
 
   tab.click("Start again")
   tab.click("Call a new election")
   wait(3s)
   expect tab.is_visible("0 of 49 ballots, sealed")
-  expect tab.stored(:local, "journal")
+  expect tab.stored(:unsent, "journal")
     == `{"progress":{"stage":"apricot_terrace","ballots":0},"throws":0}`
 }
 

@@ -18,9 +18,12 @@ pub fn open_game(stage: Stage? = none, browser: Str = "tab") -> BrowserTab {
   tab = open_blank_tab(browser: browser)
   tab.resize(1000, 640)
   tab.set_frame_rate(4)
-  if stage is some(start) { save_at(tab, start) }
-
   tab.visit("/")
+  if stage is some(start) {
+    save_at(tab, start, is_heard: false)
+    tab.reload()
+  }
+
   wait(600ms)
   tab
 }
@@ -29,17 +32,17 @@ pub fn open_game(stage: Stage? = none, browser: Str = "tab") -> BrowserTab {
 pub fn save_at(tab: BrowserTab, stage: Stage, is_heard: Bool = true) {
   var saved = Journal()
   saved.enter(:advance(Progress(stage), :blue_poppy))
-  tab.store(:local, "journal", json.encode(saved), is_heard: is_heard)
+  tab.store(:unsent, "journal", json.encode(saved), is_heard: is_heard)
 }
 
 pub fn stored_journal(tab: BrowserTab) -> Journal {
-  json.decode<Journal>(tab.stored(:local, "journal") else panic("nothing is saved"))
+  json.decode<Journal>(tab.stored(:unsent, "journal") else panic("nothing is saved"))
 }
 
 pub fn enter_elsewhere(tab: BrowserTab, entry: Entry) {
   var saved = stored_journal(tab)
   saved.enter(entry)
-  tab.store(:local, "journal", json.encode(saved))
+  tab.store(:unsent, "journal", json.encode(saved))
 }
 
 pub fn pull_back(tab: BrowserTab, degrees: Int, strength: Int) {
