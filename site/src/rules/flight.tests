@@ -67,3 +67,8 @@ test "a throw that gets the mule safely across is never called a miss" {
     }
   }
 }
+
+test "a box that lands across the brook waits for the mule that's following it" {
+  var flight = Flight(Progress(:brook), Aim(45, 59))
+  expect flight.finish() == :landed
+}
