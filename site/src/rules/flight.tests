@@ -72,3 +72,37 @@ test "a box that lands across the brook waits for the mule that's following it" 
   var flight = Flight(Progress(:brook), Aim(45, 59))
   expect flight.finish() == :landed
 }
+
+// Flies the bare pair, with nobody to call a miss.
+fn does_mule_cross_cleanly(stage: Stage, aim: Aim) -> Bool {
+  course = course_of(stage)
+  ledge = course.far_ledge else panic("the stage is no crossing")
+  brink = course.ground[0].x
+  var pair = Pair.flung_from(course.stand, aim)
+  for _ in 0..longest_flight {
+    hoof = pair.tick(box_kg(Progress(stage).ballots)).mule
+    if hoof is some(point) and point.x > brink { return ledge.has(point) }
+    if is_in_thicket(course, pair) { return false }
+  }
+
+  false
+}
+
+test "any throw that would carry the mule clean from one ledge to the other is a crossing" {
+  set_time_limit(120s)
+  stage = each(
+    Stage.brook, Stage.gorge, Stage.stair, Stage.needle, Stage.icefall, Stage.peak, Stage.descent,
+  )
+  var crossings = 0
+  for degrees in 0..=90 {
+    for strength in least_strength..=100 {
+      aim = Aim(degrees, strength)
+      if not does_mule_cross_cleanly(stage, aim) { continue }
+      var flight = Flight(Progress(stage), aim)
+      expect (aim, flight.finish()) == (aim, :landed)
+      crossings += 1
+    }
+  }
+
+  expect crossings > 0
+}
