@@ -96,9 +96,21 @@ spec fn will_touch_far_ledge(flight: Flight) -> Bool {
       and ledge.left <= corner.x <= ledge.right)
 }
 
+// Whether the mule is over the far ledge, or the pair will reach it before the mule hits a rock.
 fn Flight.is_about_to_land(self) -> Bool {
-  ledge = course_of(@stage).far_ledge else return false
-  @target == :far_ledge and ledge.left <= @pair.mule.position.x <= ledge.right
+  course = course_of(@stage)
+  ledge = course.far_ledge else return false
+  if @target != :far_ledge { return false }
+  if ledge.has(@pair.mule.position) { return true }
+
+  var pair = copy @pair
+  for _ in 0..@ticks_left {
+    touches = pair.tick(@box_kg)
+    if is_on_far_ledge(course, touches, @box_kg) { return true }
+    if touches.mule is not none or is_in_thicket(course, pair) { return false }
+  }
+
+  false
 }
 
 // Plays the flight to its end.
