@@ -1,4 +1,5 @@
 import ./rules/aim { Aim }
+import ./rules/pair { mule_radius }
 import ./rules/progress { Progress }
 import ./rules/route { Stage }
 
@@ -32,4 +33,23 @@ test "the camera keeps up with the bounce back from the last flight" {
   }
 
   expect game.misses == 1
+}
+
+// Whether some of the mule shows on a wide screen, all through a flight and any rebound.
+fn is_mule_kept_in_sight(stage: Stage, aim: Aim) -> Bool {
+  var game = Game(Progress(stage))
+  var camera = Camera(game)
+  game.throw(aim)
+  while game.phase is :flying(_) | :rebounding(_) {
+    game.tick()
+    camera.follow(game, 1.0 / 120.0)
+    mule = Area.around([game.pose().mule.position]).grown(Vector(mule_radius, mule_radius))
+    if not mule.overlaps(camera.shown(Vector(1340.0, 570.0))) { return false }
+  }
+
+  true
+}
+
+test "the camera keeps up with the bounce back over the greatest peak" {
+  expect is_mule_kept_in_sight(:peak, Aim(47, 98))
 }
