@@ -53,3 +53,11 @@ fn is_mule_kept_in_sight(stage: Stage, aim: Aim) -> Bool {
 test "the camera keeps up with the bounce back over the greatest peak" {
   expect is_mule_kept_in_sight(:peak, Aim(47, 98))
 }
+
+test "the mule stays in sight, all across a stage's throws" {
+  set_time_limit(120s)
+  stage = Stage.all[each(0..Int(Stage.hall))]
+  for degrees in 0..=180 by 5 {
+    for strength in 20..=100 by 20 { expect is_mule_kept_in_sight(stage, Aim(degrees, strength)) }
+  }
+}
