@@ -2,6 +2,7 @@
 import ./area { Area }
 import ./rules/game { Game }
 import ./rules/land { Course }
+import ./rules/moves { Leap }
 import ./rules/pair { Pair }
 import ./rules/vector { Vector }
 
@@ -60,6 +61,12 @@ fn points_to_show(game: Game) -> List<Vector> {
       ring + Vector(-130.0, 280.0),
       ring + Vector(330.0, -30.0),
     ]
+    // A rebound arcs over any peak that's in the way, which its velocity doesn't show.
+    :rebounding(leap) => {
+      later =
+        moves.rebound(Leap { ..leap, share: min(leap.share + 0.25, 1.0) }, game.progress.stage)
+      landmarks(course) + ahead_of(pair) + [later.box.position]
+    }
     else => landmarks(course) + ahead_of(pair)
   }
 }
