@@ -8,7 +8,7 @@ import ./rules/game { Game }
 import ./rules/journal { Entry, Journal }
 import ./rules/pair { tick_seconds }
 import ./rules/vector { Vector }
-import ./sound
+import ./sound { Speaker }
 
 const save_key = "journal"
 
@@ -122,7 +122,7 @@ fn pace() -> F64 {
 
 fn throw() {
   chosen = @aim else return
-  sound.wake()
+  Speaker.wake()
   @game.throw(chosen)
   @last_aim = chosen
   save(:throw)

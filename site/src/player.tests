@@ -10,6 +10,7 @@ import ./sound { Speaker, Tone }
 pub data Silence {}
 
 pub Silence is Speaker {
+  fn wake(self) {}
   fn play(self, _tone: Tone) {}
 }
 

@@ -10,11 +10,6 @@ var audio: AudioContext? = none
 
 pub fn toggle() { @setting.set(not @is_on) }
 
-// A browser allows sound only after a click or a key press, so a throw calls this.
-pub fn wake() {
-  if @audio is none and window.supports("AudioContext") { @audio = AudioContext() }
-}
-
 pub fn play(cue: Cue) {
   if not @is_on { return }
   match cue {
@@ -39,13 +34,20 @@ pub data Tone { from_pitch: F64, to_pitch: F64, seconds: F64, delay: F64 }
 
 // It's a port so that a test can listen.
 pub port Speaker {
+  // Nothing is heard until this is called, which a browser allows only on a click or a key press.
+  wake()
   play(tone: Tone)
 }
 
 pub data WebAudio {}
 
 pub WebAudio is Speaker {
+  fn wake(self) { open_audio() }
   fn play(self, tone: Tone) { synthesize(tone) }
+}
+
+fn open_audio() {
+  if @audio is none and window.supports("AudioContext") { @audio = AudioContext() }
 }
 
 fn synthesize(note: Tone) {

@@ -1,5 +1,5 @@
 import test_tabs { wait }
-import ./player { Silence, fling, open_game }
+import ./player { Silence, fling, open_game, says }
 
 test "a miss twangs and bounces, unless the sound is off" with test_tabs, Speaker = Silence {} {
   tab = open_game()
@@ -11,4 +11,13 @@ test "a miss twangs and bounces, unless the sound is off" with test_tabs, Speake
   fling(tab, 90, 30)
   wait(6s)
   expect Speaker.play.calls.size == 2 and tab.is_visible("2 throws")
+}
+
+test "a journey that's taken up on a swing is heard before the next throw"
+    with test_tabs, Speaker = Silence {} {
+  tab = open_game()
+  tab.store(:unsent, "journal", `{"progress":{"stage":"swallows_eave","ballots":29}}`)
+  tab.reload()
+  tab.press("space")
+  expect says(tab, "Away it goes") and Speaker.wake.calls.size > 0
 }
