@@ -1,4 +1,4 @@
-import test_tabs { wait }
+import test_tabs { css, wait }
 import ./player { Silence, fling, open_game, says }
 
 test "a miss twangs and bounces, unless the sound is off" with test_tabs, Speaker = Silence {} {
@@ -20,4 +20,25 @@ test "a journey that's taken up on a swing is heard before the next throw"
   tab.reload()
   tab.press("space")
   expect says(tab, "Away it goes") and Speaker.wake.calls.size > 0
+}
+
+test "each control wakes the speaker, wherever a journey is taken up"
+    with test_tabs, Speaker = Silence {} {
+  set_time_limit(2m)
+  tab = open_game()
+
+  // These are before the throw, during the poll, and on the swing.
+  for ballots in [21, 24, 29] {
+    for is_keyboard in [false, true] {
+      tab.store(
+        :unsent,
+        "journal",
+        `{"progress":{"stage":"swallows_eave","ballots":` + "{ballots}}}",
+      )
+      tab.reload()
+      earlier_wakes = Speaker.wake.calls.size
+      if is_keyboard { tab.press("space") } else { tab.tap(css("canvas")) }
+      expect Speaker.wake.calls.size > earlier_wakes
+    }
+  }
 }
