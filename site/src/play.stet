@@ -122,7 +122,6 @@ fn pace() -> F64 {
 
 fn throw() {
   chosen = @aim else return
-  Speaker.wake()
   @game.throw(chosen)
   @last_aim = chosen
   save(:throw)
@@ -163,6 +162,8 @@ pub fn pull(event: PointerEvent) {
 }
 
 pub fn lift(event: PointerEvent) {
+  // To a browser, a touch isn't a click until the finger lifts.
+  Speaker.wake()
   if @drag is some(drag) and drag.pointer == event.id {
     throw()
     @drag = none
@@ -191,6 +192,7 @@ pub fn key_up(event: KeyEvent) {
 }
 
 fn press_space() {
+  Speaker.wake()
   if not @game.can_throw() { return let_go_or_hurry() }
   if @aim is none { nudge(0, 0) } else { throw() }
 }
