@@ -42,3 +42,13 @@ test "the packet fits a phone" {
   footer = tab.bounding_box(css("footer"))
   expect not tab.overflows_horizontally(css("html")) and footer.y + footer.height <= F64(height)
 }
+
+test "someone who has only a keyboard is told the keys, in a window of any size" {
+  tab = open_game()
+  (width, height) = each((900, 700), (360, 700), (780, 360), (1280, 450), (1280, 800))
+  tab.resize(width, height)
+  tab.press("tab")
+  expect text_of(tab, ".directions small").starts_with("Keys: ↑ ↓ aim")
+  footer = tab.bounding_box(css("footer"))
+  expect not tab.overflows_horizontally(css("html")) and footer.y + footer.height <= F64(height)
+}
