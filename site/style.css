@@ -283,12 +283,14 @@ footer section {
   .packet h2 { font-size: 0.95rem; }
   .packet h3 { font-size: 0.62rem; letter-spacing: 0.02em; }
   .packet > footer { grid-template-columns: 11rem 1fr 11rem; }
-  .directions { height: 4.8rem; }
   .directions p { font-size: 0.92rem; }
-  .directions small { display: none; }
   .balance svg { width: 9.5rem; }
   .seeds { gap: 4px; }
   .seeds span { grid: repeat(4, 8px) / auto-flow 6px; gap: 1px; }
+
+  /* The keys are left out to save room, until a keyboard is used. */
+  .packet:not(:has(:focus-visible)) .directions { height: 4.8rem; }
+  .packet:not(:has(:focus-visible)) .directions small { display: none; }
 }
 
 @media (width < 700px) {
