@@ -33,6 +33,8 @@ pub type Game {
   claim every pub method {
     if @progress.stage != old @progress.stage { has_earned_passage(old self) }
   }
+  // Nothing that can be done in a game takes a ballot out of the box.
+  claim every pub method { @progress.ballots >= old @progress.ballots }
 
 spec fn suits(phase: Phase, progress: Progress) -> Bool {
   (stage, voted) = (progress.stage, progress.voted_at(progress.stage))
@@ -89,6 +91,10 @@ pub fn Game.can_throw(self) -> Bool { @phase is :ready and @progress.stage != :h
 // A throw that works is offered after two misses. The last flight is so close that it's offered at
 // once.
 pub fn Game.hint(self) -> Aim? {
+  // It's the throw that reach.stet makes.
+  claim result is none or result == @course().sure_aim
+  claim if @can_throw() and @misses >= 2 { result is not none }
+
   is_wanted = @misses >= 2 or @progress.stage == :descent
   if @can_throw() and is_wanted { @course().sure_aim } else { none }
 }

@@ -52,6 +52,16 @@ pub fn Journal.enter(edit self, entry: Entry) {
     @progress.ballots >= progress.ballots and Int(@progress.stage) >= Int(progress.stage)
   }
 
+  // Nothing else is added, and only asking for another election takes anything away.
+  claim match entry {
+    :throw => @progress == old @progress
+    :advance(progress, _) => @progress == old @progress or @progress == progress
+    :another_election => self == (if old @progress.stage == :hall { Journal() } else { old self })
+  }
+
+  // A result stands for as long as its election does.
+  claim if old @winner is not none and entry is not :another_election { @winner == old @winner }
+
   match entry {
     :throw => @throws = Size.of(@throws + 1) else @throws
     :advance(progress, lot) => @record(progress, lot)
