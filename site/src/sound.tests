@@ -42,3 +42,10 @@ test "each control wakes the speaker, wherever a journey is taken up"
     }
   }
 }
+
+test "the sound's switch leaves the saved journey alone" with test_tabs {
+  tab = open_game(stage: :stair)
+  tab.click("Sound on")
+  tab.click("Sound off")
+  expect tab.stored(:unsent, "journal") == `{"progress":{"stage":"stair","ballots":29},"throws":0}`
+}

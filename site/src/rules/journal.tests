@@ -19,6 +19,15 @@ test "damage to the rest of a save costs no ballot" {
     == `{"progress":{"stage":"stair","ballots":29},"throws":0}`
 }
 
+test "a damaged save keeps every ballot, even one from the middle of a poll" {
+  var progress = Progress(:apricot_terrace)
+  while progress.stage != :hall {
+    text = `{"throws":-1,"progress":` + json.encode(progress) + "}"
+    expect Journal.from_text(text)?.progress == progress
+    if progress.has_voters_waiting() { progress.take_ballot() } else { progress.move_on() }
+  }
+}
+
 test "a damaged save at the hall keeps its result, or else flies the last flight again" {
   expect reread(`{"progress":{"stage":"hall","ballots":49},"throws":-1,"winner":"blue_poppy"}`)
     == `{"progress":{"stage":"hall","ballots":49},"throws":0,"winner":"blue_poppy"}`
