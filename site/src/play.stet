@@ -72,8 +72,8 @@ pub action ask_to_start_again() {
 }
 
 fn start_again() {
-  // The slot already shows a new journal in place of an unreadable one, so `set` would write
-  // nothing.
+  // The slot may already show a new journal in place of an unreadable one, and then `set` would
+  // write nothing.
   if @is_save_unreadable { _ = Storage.set(:unsent, save_key, none) }
   @saved.set(Journal())
   @in_memory = Journal()
