@@ -179,3 +179,33 @@ test "every tick after a swing is smooth, whenever it's let go" {
     swinging.tick()
   }
 }
+
+// The village has voted, and the pair are back on the near ledge.
+pub fn after_a_missed_swing(stage: Stage) -> Game {
+  var game = Game(Progress(stage))
+  throw_surely(edit game)
+  while would_land(game) { game.tick() }
+  game.let_go()
+  run_on(edit game)
+  game
+}
+
+test "once a village over a gorge has voted, a throw to the far ledge is a crossing" {
+  (stage, aim, next, ballots) = each(
+    (Stage.swallows_eave, Aim(40, 100), Stage.stair, 29),
+    (Stage.last_barley, Aim(25, 100), Stage.icefall, 48),
+    (Stage.last_barley, Aim(45, 100), Stage.icefall, 48),
+  )
+  var game = after_a_missed_swing(stage)
+  game.throw(aim)
+  run_on(edit game)
+  expect game.can_throw() and game.progress.stage == next and game.progress.ballots == ballots
+}
+
+test "the ring still catches a throw that would have crossed, and the mule swings until it's let go" {
+  var game = after_a_missed_swing(:last_barley)
+  game.throw(Aim(40, 100))
+  for _ in 0..10 * moves.swing_ticks { game.tick() }
+  expect game.release() is not none
+  expect game.progress.stage == :last_barley and game.progress.ballots == 48
+}
