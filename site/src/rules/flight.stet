@@ -87,7 +87,7 @@ fn Flight.next_touches(self) -> Touches {
   pair.tick(@box_kg)
 }
 
-spec fn will_touch_far_ledge(flight: Flight) -> Bool {
+pub spec fn will_touch_far_ledge(flight: Flight) -> Bool {
   ledge = course_of(flight.stage).far_ledge else return false
   touches = flight.next_touches()
   (touches.mule is some(hoof) and ledge.left <= hoof.x <= ledge.right)

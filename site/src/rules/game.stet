@@ -1,6 +1,6 @@
 // The journey from one moment to the next. Its fields can be changed only by the methods here.
 import ./aim { Aim }
-import ./flight { Flight, Outcome }
+import ./flight { Flight, Outcome, will_touch_far_ledge }
 import ./land { Course, course_of }
 import ./moves { Leap }
 import ./pair { Pair, ticks_per_second }
@@ -165,6 +165,13 @@ pub fn Game.tick(edit self) {
       some(:caught) => @phase is :dangling(_, _) and @progress == old @progress
       some(:landed) => @phase is :plodding(_, _) and @progress.stage == (old @progress.stage).next()
     }
+  }
+
+  // If nobody is waiting to vote, a pair that come down on the far ledge are never sent back.
+  claim if old @phase is :flying(flight)
+      and flight.ticks_left > 0
+      and will_touch_far_ledge(flight) {
+    old @progress.has_voters_waiting() or @phase is :plodding(_, _) | :dangling(_, _)
   }
 
   // A miss costs nothing, and soon leads to another throw from the same ledge.
