@@ -1,5 +1,5 @@
-import test_tabs { css, wait }
-import ./player { fling, open_game, text_of }
+import test_tabs { becomes_true, css, wait }
+import ./player { fling, open_game, says, text_of }
 
 with test_tabs
 
@@ -51,4 +51,21 @@ test "someone who has only a keyboard is told the keys, in a window of any size"
   expect text_of(tab, ".directions small").starts_with("Keys: ↑ ↓ aim")
   footer = tab.bounding_box(css("footer"))
   expect not tab.overflows_horizontally(css("html")) and footer.y + footer.height <= F64(height)
+}
+
+test "after a missed swing both ways are open, and a crossing by the far ledge is saved" {
+  tab = open_game(stage: :swallows_eave)
+  expect not says(tab, "Both ways")
+  fling(tab, 33, 74)
+  expect becomes_true(20s, () => says(tab, "Press to let go"))
+  tab.press("space")
+  both_ways = "Both ways are open: land on the far ledge, or catch the ring."
+  expect becomes_true(10s, () => text_of(tab, ".directions p") == both_ways)
+  fling(tab, 90, 30)
+  expect becomes_true(10s, () => says(tab, "{both_ways} Follow the gold dots: 33° at 74%."))
+
+  fling(tab, 40, 100)
+  expect becomes_true(15s, () => says(tab, "The box now outweighs the mule"))
+  tab.reload()
+  expect text_of(tab, "footer h2, .contents h3") == "The Giant’s Stair | 29 of 49 ballots, sealed"
 }

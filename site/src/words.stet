@@ -28,7 +28,7 @@ const consolations = [
 ]
 
 pub fn directions(game: Game) -> Text {
-  advice = advice_for(game.progress.stage)
+  advice = before_throwing(game)
   if game.hint() is some(hint) { return "{advice} Follow the gold dots: {hint.label()}." }
   match game.phase {
     :ready => advice
@@ -37,6 +37,14 @@ pub fn directions(game: Game) -> Text {
     :rebounding(_) => consolations[(game.misses + 2) % consolations.size]
     :plodding(_, _) => "The mule plods on. Press and hold to hurry it."
   }
+}
+
+fn before_throwing(game: Game) -> Str {
+  if game.is_crossing() and game.course().ring is not none {
+    return "Both ways are open: land on the far ledge, or catch the ring."
+  }
+
+  advice_for(game.progress.stage)
 }
 
 fn while_dangling(game: Game) -> Str {

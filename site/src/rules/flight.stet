@@ -13,8 +13,9 @@ const tumble_ticks = 70
 
 pub type Outcome = caught | landed | missed
 
-// A throw has to reach the stage's ring, if it has one, before the far ledge counts.
-pub type Target = ring | far_ledge
+// The far ledge counts only once nobody is waiting to vote, and the ring doesn't catch a box that
+// it has just let go.
+pub type Target = ring | far_ledge | either
 
 pub data Flight {
   stage: Stage,
@@ -27,13 +28,14 @@ pub data Flight {
 }
 
 pub fn Flight.new(progress: Progress, aim: Aim) -> Flight {
-  course = course_of(progress.stage)
-  target: Target = if course.ring is none { :far_ledge } else { :ring }
+  // The ring is open to every throw.
+  claim result.target != :far_ledge
+
   Flight {
     stage: progress.stage,
     box_kg: box_kg(progress.ballots),
-    pair: Pair.flung_from(course.stand, aim),
-    target,
+    pair: Pair.flung_from(course_of(progress.stage).stand, aim),
+    target: if progress.has_voters_waiting() { :ring } else { :either },
   }
 }
 
@@ -47,22 +49,26 @@ pub fn Flight.tick(edit self) -> Outcome? {
 
   // A box that's thrown at a ring is caught just when it comes within reach of it in time.
   claim (result == :caught)
-    == (@target == :ring
+    == (@target != :far_ledge
       and old @ticks_left > 0
       and course_of(@stage).ring is some(ring)
       and (@pair.box.position - ring).length() <= ring_reach)
 
-  // A crossing is made just when the mule, or a box that outweighs it, touches the far ledge.
+  // A crossing is made just when the mule, or a box that outweighs it, touches the far ledge. The
+  // ring wins a tie.
   claim (result == :landed)
-    == (@target == :far_ledge and old @ticks_left > 0 and will_touch_far_ledge(old self))
+    == (@target != :ring
+      and result != :caught
+      and old @ticks_left > 0
+      and will_touch_far_ledge(old self))
 
   if @ticks_left <= 0 { return :missed }
   @ticks_left -= 1
 
   course = course_of(@stage)
   touches = @pair.tick(@box_kg)
-  if @target == :ring and is_at_ring(course, @pair) { return :caught }
-  if @target == :far_ledge and is_on_far_ledge(course, touches, @box_kg) { return :landed }
+  if @target != :far_ledge and is_at_ring(course, @pair) { return :caught }
+  if @target != :ring and is_on_far_ledge(course, touches, @box_kg) { return :landed }
   if is_in_thicket(course, @pair) { return :missed }
   if touches.box is not none or @tumble_left < tumble_ticks { @tumble_left -= 1 }
   if @tumble_left < 0 and not @is_about_to_land() { return :missed }
@@ -100,7 +106,7 @@ pub spec fn will_touch_far_ledge(flight: Flight) -> Bool {
 fn Flight.is_about_to_land(self) -> Bool {
   course = course_of(@stage)
   ledge = course.far_ledge else return false
-  if @target != :far_ledge { return false }
+  if @target == :ring { return false }
   if ledge.has(@pair.mule.position) { return true }
 
   var pair = copy @pair

@@ -1,5 +1,6 @@
 import math { tau }
 import ./aim { least_strength }
+import ./vector { Vector }
 
 fn sure_aim(stage: Stage) -> Aim {
   course_of(stage).sure_aim else panic("the stage has no throw")
@@ -74,13 +75,13 @@ test "a box that lands across the brook waits for the mule that's following it" 
 }
 
 // Flies the bare pair, with nobody to call a miss.
-fn does_mule_cross_cleanly(stage: Stage, aim: Aim) -> Bool {
-  course = course_of(stage)
+fn does_mule_cross_cleanly(progress: Progress, aim: Aim) -> Bool {
+  course = course_of(progress.stage)
   ledge = course.far_ledge else panic("the stage is no crossing")
   brink = course.ground[0].x
   var pair = Pair.flung_from(course.stand, aim)
   for _ in 0..longest_flight {
-    hoof = pair.tick(box_kg(Progress(stage).ballots)).mule
+    hoof = pair.tick(box_kg(progress.ballots)).mule
     if hoof is some(point) and point.x > brink { return ledge.has(point) }
     if is_in_thicket(course, pair) { return false }
   }
@@ -97,7 +98,7 @@ test "any throw that would carry the mule clean from one ledge to the other is a
   for degrees in 0..=90 {
     for strength in least_strength..=100 {
       aim = Aim(degrees, strength)
-      if not does_mule_cross_cleanly(stage, aim) { continue }
+      if not does_mule_cross_cleanly(Progress(stage), aim) { continue }
       var flight = Flight(Progress(stage), aim)
       expect (aim, flight.finish()) == (aim, :landed)
       crossings += 1
@@ -105,4 +106,43 @@ test "any throw that would carry the mule clean from one ledge to the other is a
   }
 
   expect crossings > 0
+}
+
+test "once a village has voted, a throw ends at the ring or the far ledge, whichever comes first" {
+  set_time_limit(120s)
+  var progress = Progress(each(Stage.swallows_eave, Stage.last_barley))
+  while progress.has_voters_waiting() { progress.take_ballot() }
+  var catches = 0, crossings = 0
+  for degrees in 0..=180 {
+    for strength in least_strength..=100 {
+      aim = Aim(degrees, strength)
+      var flight = Flight(progress, aim)
+      var at_ring = Flight { ..flight, target: :ring }
+      var at_ledge = Flight { ..flight, target: :far_ledge }
+      (can_catch, can_land) = (at_ring.finish() == :caught, at_ledge.finish() == :landed)
+      outcome = flight.finish()
+      if can_catch and (not can_land or at_ring.ticks_left >= at_ledge.ticks_left) {
+        expect (aim, outcome, flight.pair) == (aim, :caught, at_ring.pair)
+        catches += 1
+      } else if can_land or does_mule_cross_cleanly(progress, aim) {
+        expect (aim, outcome, flight.pair) == (aim, :landed, at_ledge.pair)
+        crossings += 1
+      } else {
+        expect (aim, outcome) == (aim, :missed)
+      }
+    }
+  }
+
+  expect catches > 0 and crossings > 0
+}
+
+test "the ring wins a tie" {
+  course = course_of(:swallows_eave)
+  ring = course.ring else panic("the stage has no ring")
+  var pair = Pair.standing_at(course.next_stand + Vector(0.0, 500.0))
+  pair.box.position = ring
+  pair.rope = 2000.0
+  (target, outcome) = each((Target.far_ledge, Outcome.landed), (Target.either, Outcome.caught))
+  expect Flight { stage: :swallows_eave, box_kg: box_kg(29), pair, target }.next_outcome()
+    == outcome
 }

@@ -45,7 +45,7 @@ spec fn suits(phase: Phase, progress: Progress) -> Bool {
     // What flies is this box, with the ballots that are in it, over this stage.
     :flying(flight) => flight.stage == stage
       and flight.box_kg == box_kg(progress.ballots)
-      and (may_cross or (voted == 0 and flight.target == :ring))
+      and (if flight.target == :ring { voted == 0 and not may_cross } else { may_cross })
     :dangling(_, earlier) => stage.voters > 0 and 0 <= earlier <= voted
     :plodding(_, foothold) => voted == 0 and moves.is_short_walk(foothold, course_of(stage).stand)
   }
@@ -130,10 +130,7 @@ pub fn Game.release(self) -> Flight? {
 }
 
 // Whether it would count to land on the far ledge now.
-pub fn Game.is_crossing(self) -> Bool {
-  if @phase is :flying(flight) { return flight.target == :far_ledge }
-  @course().ring is none or @release() is not none
-}
+pub fn Game.is_crossing(self) -> Bool { not @progress.has_voters_waiting() }
 
 pub fn Game.let_go(edit self) {
   claim @progress == old @progress

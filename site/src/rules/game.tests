@@ -209,3 +209,15 @@ test "the ring still catches a throw that would have crossed, and the mule swing
   expect game.release() is not none
   expect game.progress.stage == :last_barley and game.progress.ballots == 48
 }
+
+test "every tick is smooth, all across the throws that follow a missed swing" {
+  set_time_limit(120s)
+  ready = after_a_missed_swing(each(Stage.swallows_eave, Stage.last_barley))
+  for degrees in 0..=180 by 5 {
+    for strength in 20..=100 by 10 {
+      var game = copy ready
+      game.throw(Aim(degrees, strength))
+      run_smoothly(edit game)
+    }
+  }
+}
