@@ -1,5 +1,6 @@
 import test_tabs { becomes_true, css, wait }
 import ./player { fling, open_game, says, text_of }
+import ./rules/route { Stage }
 
 with test_tabs
 
@@ -68,4 +69,24 @@ test "after a missed swing both ways are open, and a crossing by the far ledge i
   expect becomes_true(15s, () => says(tab, "The box now outweighs the mule"))
   tab.reload()
   expect text_of(tab, "footer h2, .contents h3") == "The Giant’s Stair | 29 of 49 ballots, sealed"
+}
+
+test "a throw that passes a waiting village is a miss, and the page says why" {
+  (stage, degrees, ballots, hint) =
+    each((Stage.swallows_eave, 40, 21, "33° at 74%"), (Stage.last_barley, 25, 38, "37° at 100%"))
+  tab = open_game(stage: stage)
+  for after in ["", " Follow the gold dots: {hint}."] {
+    fling(tab, degrees, 100)
+    expect becomes_true(10s, () => says(tab, "A miss"))
+    expect text_of(tab, ".directions p") == "A miss. The village has yet to vote."
+    expect becomes_true(5s, () => not says(tab, "A miss"))
+    expect text_of(tab, ".directions p")
+      == "The village has yet to vote, so catch its ring first.{after}"
+    expect text_of(tab, "footer h2, .contents h3")
+      == "{stage.title} | {ballots} of 49 ballots, sealed"
+  }
+
+  fling(tab, 90, 30)
+  expect becomes_true(10s, () => says(tab, "A miss"))
+  expect not says(tab, "yet to vote")
 }
