@@ -34,6 +34,7 @@ pub fn directions(game: Game) -> Text {
     :ready => advice
     :flying(_) => "Away it goes."
     :dangling(_, _) => while_dangling(game)
+    :rebounding(_) if game.has_skipped_village => "A miss. The village has yet to vote."
     :rebounding(_) => consolations[(game.misses + 2) % consolations.size]
     :plodding(_, _) => "The mule plods on. Press and hold to hurry it."
   }
@@ -42,6 +43,10 @@ pub fn directions(game: Game) -> Text {
 fn before_throwing(game: Game) -> Str {
   if game.is_crossing() and game.course().ring is not none {
     return "Both ways are open: land on the far ledge, or catch the ring."
+  }
+
+  if game.has_skipped_village {
+    return "The village has yet to vote, so catch its ring first."
   }
 
   advice_for(game.progress.stage)

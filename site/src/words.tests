@@ -29,3 +29,19 @@ test "a miss is put down to the village just when one of the pair got to the far
 
   expect explained > 0
 }
+
+test "a village that was skipped isn't blamed for a missed swing after it has voted" {
+  var game = Game(Progress(:swallows_eave))
+  for aim in [Aim(40, 100), Aim(33, 74)] {
+    game.throw(aim)
+    while game.phase is not :ready and game.release() is none { game.tick() }
+  }
+
+  game.let_go()
+  while game.phase is not :ready {
+    game.tick()
+    expect not directions(game).contains("yet to vote")
+  }
+
+  expect game.misses == 2
+}

@@ -25,6 +25,8 @@ pub data Flight {
   ticks_left: Int = longest_flight,
   // It counts down once the box has hit the ground.
   tumble_left: Int = tumble_ticks,
+  // Whether either of the pair has touched the far ledge while it doesn't count.
+  has_skipped_village: Bool = false,
 }
 
 pub fn Flight.new(progress: Progress, aim: Aim) -> Flight {
@@ -69,6 +71,7 @@ pub fn Flight.tick(edit self) -> Outcome? {
   touches = @pair.tick(@box_kg)
   if @target != :far_ledge and is_at_ring(course, @pair) { return :caught }
   if @target != :ring and is_on_far_ledge(course, touches, @box_kg) { return :landed }
+  if @target == :ring and is_either_on_far_ledge(course, touches) { @has_skipped_village = true }
   if is_in_thicket(course, @pair) { return :missed }
   if touches.box is not none or @tumble_left < tumble_ticks { @tumble_left -= 1 }
   if @tumble_left < 0 and not @is_about_to_land() { return :missed }
@@ -135,6 +138,12 @@ fn is_on_far_ledge(course: Course, touches: Touches, kg: Int) -> Bool {
   ledge = course.far_ledge else return false
   if touches.mule is some(point) and ledge.has(point) { return true }
   kg > mule_kg and touches.box is some(point) and ledge.has(point)
+}
+
+fn is_either_on_far_ledge(course: Course, touches: Touches) -> Bool {
+  ledge = course.far_ledge else return false
+  if touches.mule is some(point) and ledge.has(point) { return true }
+  touches.box is some(point) and ledge.has(point)
 }
 
 fn is_in_thicket(course: Course, pair: Pair) -> Bool {

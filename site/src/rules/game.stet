@@ -27,6 +27,8 @@ pub type Game {
   pub readonly ticks: Int = 0,
   // The misses at this stage.
   pub readonly misses: Int = 0,
+  // Whether the latest of those got to the far ledge before the village had voted.
+  pub readonly has_skipped_village: Bool = false,
 }
   claim @ticks >= 0 and suits(@phase, @progress)
   // There's no way past a stage but to earn it.
@@ -202,7 +204,7 @@ pub fn Game.tick(edit self) {
   stand = course_of(@progress.stage).stand
   match edit @phase {
     :ready => {}
-    :flying(flight) => if flight.tick() is some(outcome) { @end_flight(copy flight.pair, outcome) }
+    :flying(flight) => if flight.tick() is some(outcome) { @end_flight(copy flight, outcome) }
     :dangling(_, voted_earlier) => @hold_poll(copy voted_earlier)
     :rebounding(leap) => {
       leap.tick_rebound(@progress.stage, @ticks)
@@ -222,17 +224,18 @@ fn Game.begin(edit self, take phase: Phase) {
   @ticks = 0
 }
 
-fn Game.end_flight(edit self, pair: Pair, outcome: Outcome) {
+fn Game.end_flight(edit self, flight: Flight, outcome: Outcome) {
   proved require @phase is :flying(_)
   proved require if outcome == :caught { @progress.stage.voters > 0 }
   proved require if outcome == :landed { can_move_on(@progress) }
 
   match outcome {
-    :caught => @begin(:dangling(pair, @progress.voted_at(@progress.stage)))
-    :landed => @set_off(pair)
+    :caught => @begin(:dangling(flight.pair, @progress.voted_at(@progress.stage)))
+    :landed => @set_off(flight.pair)
     :missed => {
       @misses += 1
-      @begin(:rebounding(Leap { from: pair }))
+      @has_skipped_village = flight.has_skipped_village
+      @begin(:rebounding(Leap { from: flight.pair }))
     }
   }
 }
