@@ -222,6 +222,19 @@ test "a save that can't be read is reported, and only a yes writes over it" {
     == `{"progress":{"stage":"apricot_terrace","ballots":0},"throws":1}`
 }
 
+test "an earlier version's save that can't be read is reported too" {
+  tab = open_game()
+  tab.store(:local, "journal", torn_save)
+  tab.reload()
+  expect text_of(tab, ".unreadable").starts_with("The saved journey can’t be read")
+
+  tab.click("Start again")
+  tab.click("Call a new election")
+  fling(tab, 90, 30)
+  tab.reload()
+  expect tab.count(css(".unreadable")) == 0 and text_of(tab, ".throws") == "1 throw"
+}
+
 test "a save that's torn during play is left alone, and the box still reaches the count" {
   tab = open_game(stage: :descent)
   tab.store(:unsent, "journal", torn_save, is_heard: each(true, false))
