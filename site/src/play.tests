@@ -1,4 +1,4 @@
-import test_tabs { TabStorageArea, becomes_true, css, wait }
+import test_tabs { TabStorageArea, becomes_true, css, open_blank_tab, wait }
 import ./player { enter_elsewhere, fling, open_game, pull_back, save_at, says, text_of }
 
 with test_tabs
@@ -233,6 +233,62 @@ test "an earlier version's save that can't be read is reported too" {
   fling(tab, 90, 30)
   tab.reload()
   expect tab.count(css(".unreadable")) == 0 and text_of(tab, ".throws") == "1 throw"
+}
+
+// What the page shows after each step of a visit that begins with just this save.
+fn visit_with(area: TabStorageArea, text: Str) -> List<Text> {
+  figures = ".throws, .unreadable, .contents h3"
+  tab = open_blank_tab(browser: area.name)
+  tab.resize(400, 400)
+  tab.set_frame_rate(1)
+  tab.visit("/")
+  tab.store(area, "journal", text, is_heard: false)
+  tab.reload()
+  var shown: List<Text> = [text_of(tab, figures)]
+
+  tab.store(area, "journal", none)
+  shown.push(text_of(tab, figures))
+  tab.store(area, "journal", text, is_heard: false)
+  tab.reload()
+
+  for _ in 0..2 { tab.press("space") }
+  shown.push(text_of(tab, figures))
+  tab.reload()
+  shown.push(text_of(tab, figures))
+  if tab.count(css(".unreadable")) > 0 { expect tab.stored(area, "journal") == text }
+
+  tab.click("Start again")
+  tab.click("Call a new election")
+  shown.push(text_of(tab, figures))
+  tab.reload()
+  shown.push(text_of(tab, figures))
+  tab.close()
+  shown
+}
+
+test "a save fares the same whichever version made it, be it sound, damaged or cleared away" {
+  set_time_limit(2m)
+  text = each(
+    `{"progress":{"stage":"stair","ballots":29},"throws":9}`,
+    `{"progress":{"stage":"stair","ballots":29},"throws":-1}`,
+    `{"progress":{"stage":"stair","ballots":28}}`,
+    torn_save,
+    "",
+  )
+  expect visit_with(:local, text) == visit_with(:unsent, text)
+}
+
+test "a newer save is all that counts, whatever an earlier version left" {
+  tab = open_game()
+  tab.store(:local, "journal", torn_save)
+  tab.reload()
+  is_heard = each(true, false)
+  save_at(tab, :brook, is_heard: is_heard)
+  if not is_heard { fling(tab, 90, 30) }
+  for _ in 0..2 {
+    expect text_of(tab, ".unreadable, .contents h3") == "14 of 49 ballots, sealed"
+    tab.reload()
+  }
 }
 
 test "a save that's torn during play is left alone, and the box still reaches the count" {
