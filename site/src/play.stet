@@ -14,13 +14,20 @@ const save_key = "journal"
 
 data Drag { pointer: Int, origin: Vector }
 
-// Earlier versions saved in `:local`. That journey is taken up if there's no newer one.
-var earlier_save = Journal.from_text(Storage.get(:local, save_key) else "") else Journal()
+// Earlier versions saved in `:local`. That save counts while there's no newer one, and is only
+// read.
+live earlier_save = storage.slot(
+  save_key,
+  Journal(),
+  from_text: Journal.from_text,
+  area: :local,
+  on.outside_change: catch_up(),
+)
 
 // Only `:unsent` outlasts a crash of the browser.
 live saved = storage.slot(
   save_key,
-  @earlier_save,
+  @earlier_save.value,
   from_text: Journal.from_text,
   area: :unsent,
   on.outside_change: catch_up(),
@@ -29,7 +36,9 @@ live saved = storage.slot(
 // The journal as this tab last knew it. A save that can't be read is left as it is, and the journey
 // goes on in this copy.
 var in_memory = @saved.value
-pub live is_save_unreadable = @saved.is_unreadable
+
+pub live is_save_unreadable =
+  @saved.is_unreadable or (@saved.found is none and @earlier_save.is_unreadable)
 
 pub live journal = if @is_save_unreadable { @in_memory } else { @saved.value }
 pub var game = Game(@journal.progress)
@@ -106,6 +115,7 @@ fn save_progress() { save(:advance(@game.progress, Lot.draw())) }
 // The claims in app.stet trust this to change the save only by `Journal.enter`.
 fn save(entry: Entry) {
   known = copy @journal.progress
+  @earlier_save.read_again()
   @saved.read_again()
 
   // If this tab has only now caught up, the entry is out of date, and may be from another election.

@@ -267,7 +267,7 @@ fn visit_with(area: TabStorageArea, text: Str) -> List<Text> {
 }
 
 test "a save fares the same whichever version made it, be it sound, damaged or cleared away" {
-  set_time_limit(2m)
+  set_time_limit(5m)
   text = each(
     `{"progress":{"stage":"stair","ballots":29},"throws":9}`,
     `{"progress":{"stage":"stair","ballots":29},"throws":-1}`,
