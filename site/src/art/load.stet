@@ -1,7 +1,7 @@
 // The ballot box, and the rope that ties it to the mule.
 import browser
 import ../rules/land { ground_at }
-import ../rules/pair { Pair, saddle }
+import ../rules/pair { Body, Pair, saddle }
 import ../rules/vector { Vector }
 import ./ink { Pen }
 import ./mule
@@ -9,32 +9,42 @@ import ./mule
 const enamel = "#1f6f6b"
 const hemp = "#e8c678"
 
+// The box swells as it fills, upward from the base that rests on the saddle.
+const box_base = Vector(0.0, 20.0)
+
+fn box_size(ballots: Int) -> F64 { 1.0 + F64(ballots) / 100.0 }
+
+// Where a point of the box's drawing is in the mountains.
+pub fn on_box(box: Body, ballots: Int, point: Vector) -> Vector {
+  box.position + (box_base + point * box_size(ballots)).turned(box.turn)
+}
+
 pub fn draw_pair(pen: Pen, pair: Pair, ballots: Int, seconds: F64) {
   mule.draw(pen, pair.mule, pair.is_mule_aloft(), seconds)
   draw_rope(pen, pair)
   ink.placed(pen, pair.box.position, () => {
-    // It swells as it fills, upward from the base that rests on the saddle.
-    ink.placed(
-      pen,
-      Vector(0.0, 20.0),
-      () => draw_box(pen, ballots),
-      size: 1.0 + F64(ballots) / 100.0,
-    )
+    ink.placed(pen, box_base, () => draw_box(pen, ballots), size: box_size(ballots))
   }, turn: pair.box.turn)
 }
 
-fn draw_rope(pen: Pen, pair: Pair) {
-  knot = pair.mule.position + (saddle * 0.6).turned(pair.mule.turn)
+fn knot_of(mule: Body) -> Vector { mule.position + (saddle * 0.6).turned(mule.turn) }
+
+pub fn points_along_rope(pair: Pair) -> List<Vector> {
+  knot = knot_of(pair.mule)
   span = (pair.box.position - knot).length()
   sag = min(max(0.0, pair.rope - span), max(0.0, span - 30.0)) * 0.5
-  rope = ink.path_through(List.filled_by(25, i => {
+  List.filled_by(25, i => {
     share = F64(i) / 24.0
     point = knot.toward(pair.box.position, share)
     Vector(point.x, min(point.y + sag * 4.0 * share * (1.0 - share), ground_at(point.x).y - 2.0))
-  }))
+  })
+}
+
+fn draw_rope(pen: Pen, pair: Pair) {
+  rope = ink.path_through(points_along_rope(pair))
 
   // Stretching thins the rope, and draws out its twist.
-  stretch = max(1.0, span / 230.0)
+  stretch = max(1.0, (pair.box.position - knot_of(pair.mule)).length() / 230.0)
   width = 4.6 / stretch.sqrt()
   ink.rod(pen, rope, width, hemp)
   pen.save()
