@@ -1,5 +1,6 @@
 // Polls to look on at, for the tests of the picture to share.
 import ./rules/aim { Aim }
+import ./rules/flight { Flight }
 import ./rules/game { Game }
 import ./rules/moves { swing_ticks }
 import ./rules/progress { Progress }
@@ -23,4 +24,26 @@ pub fn thrown(stage: Stage, aim: Aim) -> Game {
   var game = Game(Progress(stage))
   game.throw(aim)
   game
+}
+
+pub const villages = Stage.all.filter(stage => stage.voters > 0)
+
+// The ways that a poll can begin: by a spread of throws, and by a reload after each ballot.
+pub fn polls_at(village: Stage) -> List<Game> {
+  var polls = List<Game>()
+  for degrees in 0..=180 by 4 {
+    for strength in 20..=100 by 10 {
+      var flight = Flight(Progress(village), Aim(degrees, strength))
+      if flight.finish() == :caught { polls.push(thrown(village, Aim(degrees, strength))) }
+    }
+  }
+
+  expect not polls.is_empty()
+  var progress = Progress(village)
+  while progress.has_voters_waiting() {
+    progress.take_ballot()
+    polls.push(Game(progress))
+  }
+
+  polls
 }

@@ -1,5 +1,5 @@
 import ../rules/aim { Aim }
-import ../polls { thrown, watch_poll }
+import ../polls { polls_at, thrown, villages, watch_poll }
 import ./load
 
 // These enclose the drawings in mule.stet, load.stet and person.stet.
@@ -45,4 +45,9 @@ fn expect_no_voter_covered(game: Game) {
 test "nothing covers a voter at Swallows' Eave or The House Beyond" {
   (stage, aim) = each((Stage.swallows_eave, Aim(33, 74)), (Stage.house_beyond, Aim(26, 70)))
   watch_poll(thrown(stage, aim), 1, expect_no_voter_covered)
+}
+
+test "nothing covers a voter in any village, however its poll began" {
+  set_time_limit(120s)
+  for poll in polls_at(each(villages)) { watch_poll(poll, 3, expect_no_voter_covered) }
 }
