@@ -12,6 +12,8 @@ const hemp = "#e8c678"
 // The box swells as it fills, upward from the base that rests on the saddle.
 const box_base = Vector(0.0, 20.0)
 
+pub const slot = Vector(0.0, -38.0)
+
 fn box_size(ballots: Int) -> F64 { 1.0 + F64(ballots) / 100.0 }
 
 // Where a point of the box's drawing is in the mountains.
@@ -61,7 +63,7 @@ fn draw_box(pen: Pen, ballots: Int) {
   ink.solid(pen, tin, enamel, width: 1.6)
   ink.inside(pen, tin, () => for y in -34..6 by 3 { ink.line(pen, "M15 {y}l14 -5", 0.6) })
   ink.shape(pen, "M-24 -42H24V-34H-24Z", enamel)
-  ink.line(pen, "M-9 -38H9", 2.4)
+  ink.line(pen, "M-9 {slot.y}H9", 2.4)
   ink.shape(pen, "M-22 0V-8L-14 0ZM22 0V-8L14 0Z", ink.gold, width: 0.9)
   ink.shape(pen, "M-13 -28H13V-8H-13Z", ink.paper, width: 0.9)
   ink.letter(pen, "{ballots}", Vector(0.0, -17.5), 16.0)

@@ -34,8 +34,8 @@ pub fn Picture.draw(edit self, pen: Pen, game: Game, aim: Aim?, camera: Camera, 
   @scenery.draw(pen, camera, @pixels)
   ink.placed(pen, camera.to_screen(Vector {}, @pixels), () => {
     guides.draw(pen, game, aim, seconds)
-    voters.draw(pen, game, camera.shown(@pixels))
     load.draw_pair(pen, pose_of(game, aim), game.progress.ballots, seconds)
+    voters.draw(pen, game, camera.shown(@pixels))
     petals.draw(pen, game, camera.shown(@pixels), seconds)
   }, size: camera.scale(@pixels))
 

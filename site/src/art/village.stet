@@ -1,35 +1,44 @@
 // A cliffside village: its crag, its houses, and the gallery where people line up to vote.
-// Everything here is measured from the ring that catches the box.
+// Everything here but the pole is measured from its site, beside the ring that catches the box.
 import browser
 import random
 import ../area { Area }
+import ../rules/land { course_of }
 import ../rules/route { Stage }
 import ../rules/vector { Vector }
 import ./flowers { Trusses }
 import ./ink { Pen }
 import ./rock
 
-// The gallery's floor is this far below the ring.
+// The gallery's floor is this far below the site.
 pub const floor_y = 84.0
 
 const flag_colors = [ink.blue, ink.snow, ink.crimson, ink.green, ink.gold]
 
+// A village stands back from the box, and over a gorge it stands above the mule's swing too.
+pub fn site_of(stage: Stage, ring: Vector) -> Vector {
+  ring
+    + (if course_of(stage).far_ledge is none { Vector(16.0, -14.0) } else { Vector(48.0, -56.0) })
+}
+
 pub fn draw(pen: Pen, stage: Stage, ring: Vector, trusses: Trusses, area: Area) {
-  if area.right < ring.x - 40.0 or area.left > ring.x + 720.0 { return }
-  draw_crag(pen, stage, ring, area)
-  trusses.stamp(pen, :scarlet, ring + Vector(455.0, -150.0), 150.0)
-  trusses.stamp(pen, :rose, ring + Vector(480.0, 70.0), 130.0)
-  ink.placed(pen, ring, () => {
+  site = site_of(stage, ring)
+  if area.right < ring.x - 40.0 or area.left > site.x + 720.0 { return }
+  draw_crag(pen, stage, site, area)
+  trusses.stamp(pen, :scarlet, site + Vector(455.0, -150.0), 150.0)
+  trusses.stamp(pen, :rose, site + Vector(480.0, 70.0), 130.0)
+  ink.placed(pen, site, () => {
     draw_houses(pen, stage)
     draw_gallery(pen, stage)
-    ink.rod(pen, Path2D("M128 {floor_y}C126 -70 70 -128 0 -84"), 4.0, ink.gold)
-    ink.line(pen, "M0 -84V-20", 1.6)
-    draw_flags(pen, Vector(62.0, -96.0), Vector(350.0, -235.0))
+    tip = ring - site - Vector(0.0, 84.0)
+    ink.rod(pen, Path2D("M128 {floor_y}C126 -110 40 -140 {tip.x} {tip.y}"), 4.0, ink.gold)
+    ink.line(pen, "M{tip.x} {tip.y}v64", 1.6)
+    draw_flags(pen, Vector(62.0, -86.0), Vector(350.0, -235.0))
   })
 }
 
 // The crag stands behind the path, so it's paler than rock that can be hit.
-fn draw_crag(pen: Pen, stage: Stage, ring: Vector, area: Area) {
+fn draw_crag(pen: Pen, stage: Stage, site: Vector, area: Area) {
   corners = [
     (190, 1000), (215, 700), (262, 520), (235, 400), (250, 290), (190, 200), (140, 100), (215, 10),
     (240, -110), (300, -160), (350, -255), (410, -275), (470, -170), (485, -50), (530, 60),
@@ -37,12 +46,12 @@ fn draw_crag(pen: Pen, stage: Stage, ring: Vector, area: Area) {
   ]
   var rng = random.new(Int(stage))
   crag =
-    ink.path_through(corners.map(((x, y)) => ring + Vector(F64(x + rng.between(-16, 16)), F64(y))))
-  ink.fill(pen, crag, if ring.y < -1200.0 { "#c2c3c8" } else { "#d9b98b" })
+    ink.path_through(corners.map(((x, y)) => site + Vector(F64(x + rng.between(-16, 16)), F64(y))))
+  ink.fill(pen, crag, if site.y < -1200.0 { "#c2c3c8" } else { "#d9b98b" })
   ink.inside(pen, crag, () => {
     rock.draw_crags(pen, area, "rgb(84 62 60 / 0.7)")
     for y in rock.steps(area.top, area.bottom + 90.0, 5.0) {
-      x = ring.x + 440.0 + (y - ring.y) * 0.06 + 22.0 * (y / 37.0).sin() + 9.0 * y.sin()
+      x = site.x + 440.0 + (y - site.y) * 0.06 + 22.0 * (y / 37.0).sin() + 9.0 * y.sin()
       ink.line(pen, "M{x} {y}l240 -80", 1.0, color: "rgb(84 62 60 / 0.55)")
     }
   })

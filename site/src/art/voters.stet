@@ -3,26 +3,32 @@ import browser
 import ../area { Area }
 import ../rules/game { Game }
 import ../rules/land { course_of }
+import ../rules/pair { Body }
 import ../rules/route { Stage, electorate }
 import ../rules/vector { Vector }
 import ./hall
 import ./ink { Pen }
+import ./load
 import ./person { Person, Posture, hand_at_waist, hands_in_greeting }
 import ./village { floor_y }
 
 const spacing = 33.0
 
 const hand_at_box = Vector(-27.0, -70.0)
+const hover = 16.0
+
+// The middle of a ballot is `height` above the slot. Whatever is below the slot is in the box.
+pub data Ballot { position: Vector, turn: F64, height: F64 }
 
 // Where a voter is at this moment, and the ballot that they have yet to cast.
-pub data Figure { feet: Vector, posture: Posture, is_leaving: Bool = false, ballot: Vector? = none }
+pub data Figure { feet: Vector, posture: Posture, is_leaving: Bool = false, ballot: Ballot? = none }
 
 pub fn draw(pen: Pen, game: Game, shown: Area) {
   for stage in Stage.all {
     ring = course_of(stage).ring else continue
-    if ring.x > shown.right or ring.x + 450.0 < shown.left { continue }
+    if ring.x > shown.right or ring.x + 500.0 < shown.left { continue }
     for i, figure in figures_at(stage, game) {
-      if figure.ballot is some(ballot) { ink.placed(pen, ballot, () => draw_ballot(pen)) }
+      if figure.ballot is some(ballot) { draw_ballot(pen, ballot) }
       ink.placed(pen, figure.feet, () => {
         if figure.is_leaving { pen.scale(-1, 1) }
         Person(stage.voters_before() + i).draw(pen, figure.posture)
@@ -35,12 +41,13 @@ pub fn draw(pen: Pen, game: Game, shown: Area) {
 
 pub fn figures_at(stage: Stage, game: Game) -> List<Figure> {
   ring = course_of(stage).ring else return []
-  head_of_line = ring + Vector(52.0, floor_y)
-  (moved, box) = (game.line_moved_at(stage), game.pose().box.position)
+  head_of_line = village.site_of(stage, ring) + Vector(52.0, floor_y)
+  (moved, box) = (game.line_moved_at(stage), game.pose().box)
+  slot = Body { ..box, position: load.on_box(box, game.progress.ballots, load.slot) }
   List.filled_by(stage.voters, i => {
     turn = moved - F64(i)
     if turn < 1.0 {
-      in_line(head_of_line, turn, box)
+      in_line(head_of_line, turn, slot)
     } else {
       done(head_of_line, turn, stage.voters - i)
     }
@@ -48,14 +55,17 @@ pub fn figures_at(stage: Stage, game: Game) -> List<Figure> {
 }
 
 // `turn` goes from 0 to 1 as this voter steps up and votes. It's negative further back in the line.
-fn in_line(head_of_line: Vector, turn: F64, box: Vector) -> Figure {
+fn in_line(head_of_line: Vector, turn: F64, slot: Body) -> Figure {
   step = share_between(turn.floor_mod(1.0), 0.0, 0.45)
   feet = head_of_line + Vector((1.0 - turn.floor() - step) * spacing, 0.0)
-  hand = hand_at_waist.toward(hand_at_box, share_between(turn, 0.35, 0.65))
-  ballot = (feet + hand - Vector(4.0, 3.0))
-    .toward(box - Vector(0.0, 52.0), share_between(turn, 0.65, 0.85))
-    .toward(box, share_between(turn, 0.85, 1.0))
+  hand = hand_at_waist.toward(hand_at_box, share_between(turn, 0.2, 0.45))
 
+  // The ballot is lined up over the slot, and then slides in.
+  lined_up = share_between(turn, 0.5, 0.75)
+  height = hover - (hover + 6.0) * share_between(turn, 0.75, 1.0)
+  over_slot = slot.position - Vector(0.0, height).turned(slot.turn)
+  position = (feet + hand - Vector(6.0, 4.0)).toward(over_slot, lined_up)
+  ballot = Ballot { position, turn: slot.turn * lined_up, height }
   Figure { feet, posture: Posture { hand, stride: 20.0 * step * (1.0 - step) }, ballot }
 }
 
@@ -70,11 +80,14 @@ fn done(head_of_line: Vector, turn: F64, last_place: Int) -> Figure {
   Figure { feet, posture, is_leaving: true }
 }
 
-// Every ballot is drawn as the same sealed envelope.
-fn draw_ballot(pen: Pen) {
-  ink.shape(pen, "M-7 -5H7V5H-7Z", ink.snow, width: 0.8)
-  ink.line(pen, "M-7 -5L0 1L7 -5", 0.6)
-  ink.fill(pen, ink.circle(Vector(0.0, 1.0), 1.8), ink.crimson)
+// Every ballot is drawn as the same paper, folded and sealed.
+fn draw_ballot(pen: Pen, ballot: Ballot) {
+  ink.placed(pen, ballot.position, () => {
+    pen.clip(Path2D("M-9 -7H9V{ballot.height}H-9Z"))
+    ink.shape(pen, "M-7 -5H7V5H-7Z", ink.snow, width: 0.8)
+    ink.line(pen, "M-7 -5L0 1L7 -5", 0.6)
+    ink.fill(pen, ink.circle(Vector(0.0, 1.0), 1.8), ink.crimson)
+  }, turn: ballot.turn)
 }
 
 fn draw_tellers(pen: Pen) {

@@ -51,3 +51,30 @@ test "nothing covers a voter in any village, however its poll began" {
   set_time_limit(120s)
   for poll in polls_at(each(villages)) { watch_poll(poll, 3, expect_no_voter_covered) }
 }
+
+test "each ballot goes from its voter's hand to the slot, and is counted only once it's in" {
+  village = each(villages)
+  var game = thrown(village, course_of(village).sure_aim else panic("the stage has no throw"))
+  var ticks_in_slot = 0
+  while game.progress.has_voters_waiting() {
+    voter = game.progress.voted_at(village)
+    figure = figures_at(village, game)[voter]
+    ballot = figure.ballot else panic("a voter who is waiting has no ballot")
+    if game.line_moved_at(village) <= F64(voter) + 0.5 {
+      expect (ballot.position - figure.feet - figure.posture.hand).length() < 8.0
+    }
+
+    if ballot.height.abs() < 5.0 {
+      box = game.pose().box
+      slot = load.on_box(box, game.progress.ballots, load.slot)
+      expect (ballot.position - slot).length() < 5.0 and ballot.turn == box.turn
+      ticks_in_slot += 1
+    }
+
+    game.tick()
+    if game.progress.voted_at(village) > voter {
+      expect ticks_in_slot >= 9 and ballot.height < -4.5
+      ticks_in_slot = 0
+    }
+  }
+}

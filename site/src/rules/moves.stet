@@ -111,8 +111,11 @@ pub fn dangle(from: Pair, course: Course, ticks: Int) -> Pair {
 
   seconds = F64(ticks) * tick_seconds
   sway = 0.7 * (seconds * 6.0).sin() / (1.0 + 3.0 * seconds * seconds)
+
+  // If the mule went past the ring, its rope would cross the gallery.
+  waiting_place = min(foothold_for(from.mule, course), ring.x)
   Pair {
-    mule: hop(from.mule, foothold_for(from.mule, course), share),
+    mule: hop(from.mule, waiting_place, share),
     box: blend(from.box, hanging(ring, box_drop, sway), share_of(ticks, 30)),
   }
 }
