@@ -1,3 +1,4 @@
+import ./polls { thrown, watch_poll }
 import ./rules/aim { Aim }
 import ./rules/pair { mule_radius }
 import ./rules/progress { Progress }
@@ -60,4 +61,10 @@ test "the mule stays in sight, all across a stage's throws" {
   for degrees in 0..=180 by 5 {
     for strength in 20..=100 by 20 { expect is_mule_kept_in_sight(stage, Aim(degrees, strength)) }
   }
+}
+
+test "the mule is in the picture as the last voter votes" {
+  watch_poll(thrown(:house_beyond, Aim(26, 70)), 1, game => {
+    expect is_shown(game.pose().mule.position, Camera(game), Vector(1334.0, 571.0))
+  })
 }
