@@ -1,8 +1,15 @@
-import ./polls { thrown, watch_poll }
+import ./art/voters { figures_at }
+import ./polls { polls_at, thrown, villages, watch_poll }
 import ./rules/aim { Aim }
 import ./rules/pair { mule_radius }
 import ./rules/progress { Progress }
 import ./rules/route { Stage }
+
+// The canvas in windows of 1366 by 768, 390 by 800, 800 by 360 and 900 by 800.
+const laptop = Vector(1334.0, 571.0)
+const phone = Vector(378.0, 555.0)
+const phone_on_its_side = Vector(788.0, 208.0)
+const tablet = Vector(888.0, 648.0)
 
 fn is_shown(point: Vector, camera: Camera, screen: Vector) -> Bool {
   at = camera.to_screen(point, screen)
@@ -65,6 +72,41 @@ test "the mule stays in sight, all across a stage's throws" {
 
 test "the mule is in the picture as the last voter votes" {
   watch_poll(thrown(:house_beyond, Aim(26, 70)), 1, game => {
-    expect is_shown(game.pose().mule.position, Camera(game), Vector(1334.0, 571.0))
+    expect is_shown(game.pose().mule.position, Camera(game), laptop)
   })
+}
+
+// Whether all of the mule is in the picture, and its middle is clear of the border's flowers.
+fn is_mule_in_full_view(game: Game, camera: Camera, screen: Vector) -> Bool {
+  mule = game.pose().mule
+  at = camera.to_screen(mule.position, screen)
+  from_corner = min(at.x, screen.x - at.x) + screen.y - at.y
+  tips = [Vector(-68.0, 30.0), Vector(75.0, -85.0), Vector(120.0, 0.0), Vector(0.0, 60.0)]
+  from_corner > 280.0 * min(screen.x / 1000.0, screen.y / 600.0)
+    and tips.all(tip => is_shown(mule.position + tip.turned(mule.turn), camera, screen))
+}
+
+test "every poll shows the mule, and all its voters at a size that tells them apart" {
+  set_time_limit(120s)
+  village = each(villages)
+  stature = Vector(0.0, 85.0)
+  (screen, least_pixels) =
+    each((laptop, 50.0), (tablet, 50.0), (phone, 32.0), (phone_on_its_side, 20.0))
+  for poll in polls_at(village) {
+    var game = copy poll, camera = Camera(poll)
+    while game.phase is :flying(_) | :dangling(_, _) and game.release() is none {
+      if game.line_moved_at(village) > 0.5 {
+        expect is_mule_in_full_view(game, camera, screen)
+        expect stature.y * camera.scale(screen) >= least_pixels
+        for voter in figures_at(village, game) {
+          expect is_shown(voter.feet, camera, screen)
+            and is_shown(voter.feet - stature, camera, screen)
+        }
+      }
+
+      expect is_shown(game.pose().mule.position, camera, screen)
+      for _ in 0..4 { game.tick() }
+      camera.follow(game, 1.0 / 30.0)
+    }
+  }
 }
