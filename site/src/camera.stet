@@ -1,8 +1,9 @@
 // Which part of the mountains is shown.
 import ./area { Area }
+import ./art/voters
 import ./rules/game { Game }
 import ./rules/land { Course }
-import ./rules/moves { Leap }
+import ./rules/moves { Leap, swing_ticks }
 import ./rules/pair { Pair }
 import ./rules/vector { Vector }
 
@@ -11,7 +12,7 @@ pub data Camera { center: Vector, extent: Vector }
 
 // The view that suits what's happening.
 pub fn Camera.new(game: Game) -> Camera {
-  area = Area.around(points_to_show(game)).grown(Vector(250.0, 130.0))
+  area = around_poll(game) else Area.around(points_to_show(game)).grown(Vector(250.0, 130.0))
   Camera { center: area.center(), extent: area.extent() }
 }
 
@@ -37,6 +38,27 @@ pub fn Camera.shown(self, screen: Vector) -> Area {
   Area.around([@middle_of(screen)]).grown(screen / (2.0 * @scale(screen)))
 }
 
+// A poll is framed closely, so that the voters are as large as they can be with the mule in sight.
+fn around_poll(game: Game) -> Area? {
+  if game.phase is not :dangling(_, _) { return none }
+  ring = try game.course().ring
+
+  // The margin keeps the mule clear of the border's flowers, and the line needs less of it.
+  var points: List<Vector> = [
+    game.pose().mule.position,
+    ring + Vector(180.0, 0.0),
+    voters.back_of_line(game.progress.stage, ring) - Vector(110.0, 0.0),
+  ]
+  if game.course().far_ledge is not none {
+    if game.is_crossing() { return none }
+    for quarter in 0..=2 {
+      points.push(moves.swing(ring, quarter * swing_ticks / 4).mule.position)
+    }
+  }
+
+  Area.around(points).grown(Vector(170.0, 110.0))
+}
+
 fn points_to_show(game: Game) -> List<Vector> {
   (course, pair) = (game.course(), game.pose())
   mule = pair.mule.position
@@ -53,14 +75,6 @@ fn points_to_show(game: Game) -> List<Vector> {
 
   match game.phase {
     :plodding(_, _) => [mule + Vector(-200.0, 70.0), mule + Vector(500.0, -380.0)]
-    :dangling(_, _) if course.ring is some(ring) and course.far_ledge is none => [
-      ring + Vector(0.0, 90.0),
-      ring + Vector(330.0, -70.0),
-    ]
-    :dangling(_, _) if course.ring is some(ring) and game.progress.has_voters_waiting() => [
-      ring + Vector(-130.0, 280.0),
-      ring + Vector(330.0, -30.0),
-    ]
     // A rebound arcs over any peak that's in the way, which its velocity doesn't show.
     :rebounding(leap) => {
       later =

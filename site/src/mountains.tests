@@ -1,5 +1,7 @@
-import test_tabs { BrowserTab, css, wait }
-import ./player { fling, open_game, pull_back }
+import test_tabs { BrowserTab, becomes_true, css, wait }
+import ./art/voters { figures_at }
+import ./player { fling, open_game, pull_back, says }
+import ./polls { thrown }
 import ./rules/aim { Aim }
 import ./rules/flight { Flight }
 import ./rules/game { Game }
@@ -9,13 +11,23 @@ import ./rules/route { Stage }
 with test_tabs
 
 const box_green = "1f6f6b"
+const coat_brown = "84604a"
+const robe_maroon = "7d2436"
 const dot_red = "b8283e"
 const dot_gold = "e2a930"
 
+// A plain patch of the mule's coat, measured from its middle.
+const shoulder = Vector(29.0, -16.0)
+
 // The color that's drawn at a place in the mountains, while the mule waits at `stage`.
 fn color_at(tab: BrowserTab, stage: Stage, place: Vector) -> Text {
+  color_during(tab, Game(Progress(stage)), place)
+}
+
+// The same at another moment of the game, once the camera has come to rest.
+fn color_during(tab: BrowserTab, game: Game, place: Vector) -> Text {
   canvas = tab.bounding_box(css("canvas"))
-  at = Camera(Game(Progress(stage))).to_screen(place, Vector(canvas.width, canvas.height))
+  at = Camera(game).to_screen(place, Vector(canvas.width, canvas.height))
   color = tab.color_at(css("canvas"), at.x, at.y)
   "{color.r.hex(2)}{color.g.hex(2)}{color.b.hex(2)}"
 }
@@ -52,4 +64,25 @@ test "the red dots lie on the throw that's aimed, and the gold ones on the throw
   pull_back(tab, 25, 70)
   wait(500ms)
   expect color_at(tab, :gorge, aimed) == dot_red and color_at(tab, :gorge, hinted) == dot_gold
+}
+
+test "the last voter and the mule are both drawn during her poll" {
+  set_time_limit(2m)
+  tab = open_game(stage: :house_beyond)
+  tab.set_frame_rate(10)
+  fling(tab, 26, 70)
+  (width, height) = each((1366, 768), (390, 800))
+  tab.resize(width, height)
+  expect becomes_true(5s, () => says(tab, "The poll is open"))
+  wait(1250ms)
+  expect says(tab, "The poll is open")
+
+  var game = thrown(:house_beyond, Aim(26, 70))
+  while game.line_moved_at(:house_beyond) < 0.6 { game.tick() }
+  expect color_during(tab, game, game.pose().mule.position + shoulder) == coat_brown
+
+  // Her poll is too short for the camera to come quite to rest, so she may be a little to one side.
+  hem = figures_at(:house_beyond, game)[0].feet + Vector(2.0, -20.0)
+  row = List.filled_by(17, i => color_during(tab, game, hem + Vector(F64(i - 8), 0.0)))
+  expect row.has(robe_maroon)
 }

@@ -39,9 +39,18 @@ pub fn draw(pen: Pen, game: Game, shown: Area) {
   if shown.right > hall.doorstep.x - 200.0 { draw_tellers(pen) }
 }
 
+fn voting_place(stage: Stage, ring: Vector) -> Vector {
+  village.site_of(stage, ring) + Vector(52.0, floor_y)
+}
+
+// The top of the head of whoever is furthest from the box.
+pub fn back_of_line(stage: Stage, ring: Vector) -> Vector {
+  voting_place(stage, ring) + Vector(F64(stage.voters) * spacing, -90.0)
+}
+
 pub fn figures_at(stage: Stage, game: Game) -> List<Figure> {
   ring = course_of(stage).ring else return []
-  head_of_line = village.site_of(stage, ring) + Vector(52.0, floor_y)
+  head_of_line = voting_place(stage, ring)
   (moved, box) = (game.line_moved_at(stage), game.pose().box)
   slot = Body { ..box, position: load.on_box(box, game.progress.ballots, load.slot) }
   List.filled_by(stage.voters, i => {

@@ -21,6 +21,9 @@ const box_drop = 52.0
 const mule_drop = 270.0
 const swing_radians = 1.1
 
+// How far short of a ring the mule may stand during a poll.
+const furthest_wait = 260.0
+
 // It's a long way back from the last flight.
 pub fn rebound_ticks(stage: Stage) -> Int {
   if stage == :descent { 400 } else { 160 }
@@ -112,8 +115,9 @@ pub fn dangle(from: Pair, course: Course, ticks: Int) -> Pair {
   seconds = F64(ticks) * tick_seconds
   sway = 0.7 * (seconds * 6.0).sin() / (1.0 + 3.0 * seconds * seconds)
 
-  // If the mule went past the ring, its rope would cross the gallery.
-  waiting_place = min(foothold_for(from.mule, course), ring.x)
+  // The mule comes near enough to be seen with the voters. If it went past the ring, its rope would
+  // cross them.
+  waiting_place = foothold_for(from.mule, course).clamp(ring.x - furthest_wait, ring.x)
   Pair {
     mule: hop(from.mule, waiting_place, share),
     box: blend(from.box, hanging(ring, box_drop, sway), share_of(ticks, 30)),
