@@ -33,7 +33,8 @@ pub fn draw(pen: Pen, stage: Stage, ring: Vector, trusses: Trusses, area: Area) 
     tip = ring - site - Vector(0.0, 84.0)
     ink.rod(pen, Path2D("M128 {floor_y}C126 -110 40 -140 {tip.x} {tip.y}"), 4.0, ink.gold)
     ink.line(pen, "M{tip.x} {tip.y}v64", 1.6)
-    draw_flags(pen, Vector(62.0, -86.0), Vector(350.0, -235.0))
+    halfway_up_pole = Vector(78.0, -83.0) + tip / 8.0
+    draw_flags(pen, halfway_up_pole, Vector(350.0, -235.0))
   })
 }
 
