@@ -11,13 +11,14 @@ import ./rules/vector { Vector }
 pub data Camera { center: Vector, extent: Vector }
 
 // The view that suits what's happening.
-pub fn Camera.new(game: Game) -> Camera {
-  area = around_poll(game) else Area.around(points_to_show(game)).grown(Vector(250.0, 130.0))
+pub fn Camera.new(game: Game, screen: Vector) -> Camera {
+  area =
+    around_poll(game) else Area.around(points_to_show(game, screen)).grown(Vector(250.0, 130.0))
   Camera { center: area.center(), extent: area.extent() }
 }
 
-pub fn Camera.follow(edit self, game: Game, seconds: F64) {
-  wanted = Camera(game)
+pub fn Camera.follow(edit self, game: Game, screen: Vector, seconds: F64) {
+  wanted = Camera(game, screen)
   share = 1.0 - (-3.5 * seconds).exp()
   @center = @center.toward(wanted.center, share)
   @extent = @extent.toward(wanted.extent, share)
@@ -59,7 +60,7 @@ fn around_poll(game: Game) -> Area? {
   Area.around(points).grown(Vector(170.0, 110.0))
 }
 
-fn points_to_show(game: Game) -> List<Vector> {
+fn points_to_show(game: Game, screen: Vector) -> List<Vector> {
   (course, pair) = (game.course(), game.pose())
   mule = pair.mule.position
   if game.progress.stage == :hall {
@@ -73,15 +74,23 @@ fn points_to_show(game: Game) -> List<Vector> {
     return [Vector(middle.x - 350.0, lowest - 900.0), Vector(middle.x + 900.0, lowest)]
   }
 
+  // A narrow screen leaves out the far side of a gorge until it counts.
+  is_narrow = screen.x < 1.25 * screen.y
+  marks = if is_narrow and course.far_ledge is not none and not game.is_crossing() {
+    near_side(course)
+  } else {
+    landmarks(course)
+  }
+
   match game.phase {
     :plodding(_, _) => [mule + Vector(-200.0, 70.0), mule + Vector(500.0, -380.0)]
     // A rebound arcs over any peak that's in the way, which its velocity doesn't show.
     :rebounding(leap) => {
       later =
         moves.rebound(Leap { ..leap, share: min(leap.share + 0.25, 1.0) }, game.progress.stage)
-      landmarks(course) + ahead_of(pair) + [later.box.position]
+      marks + ahead_of(pair) + [later.box.position]
     }
-    else => landmarks(course) + ahead_of(pair)
+    else => marks + ahead_of(pair)
   }
 }
 
@@ -89,6 +98,11 @@ fn points_to_show(game: Game) -> List<Vector> {
 fn ahead_of(pair: Pair) -> List<Vector> {
   lead = (pair.mule.velocity + pair.box.velocity) * 0.12
   [pair.mule.position + lead, pair.box.position + lead]
+}
+
+fn near_side(course: Course) -> List<Vector> {
+  ring = course.ring else panic("a stage that has voters has no ring")
+  [course.stand + Vector(0.0, 260.0), ring - Vector(0.0, 60.0)]
 }
 
 fn landmarks(course: Course) -> List<Vector> {

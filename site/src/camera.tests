@@ -1,6 +1,7 @@
 import ./art/voters { figures_at }
 import ./polls { polls_at, thrown, villages, watch_poll }
 import ./rules/aim { Aim }
+import ./rules/game { after_a_missed_swing }
 import ./rules/pair { mule_radius }
 import ./rules/progress { Progress }
 import ./rules/route { Stage }
@@ -19,60 +20,66 @@ fn is_shown(point: Vector, camera: Camera, screen: Vector) -> Bool {
 test "the pair and the ring stay in view throughout a good throw, on any shape of screen" {
   screen = each(Vector(1400.0, 500.0), Vector(370.0, 560.0))
   var game = Game(Progress(Stage.all[each(0..Int(Stage.hall))]))
-  var camera = Camera(game)
+  var camera = Camera(game, screen)
   game.throw(game.course().sure_aim else panic("the stage has no throw"))
   while game.phase is :flying(_) {
     expect is_shown(game.pose().mule.position, camera, screen)
     expect is_shown(game.pose().box.position, camera, screen)
     if game.course().ring is some(ring) { expect is_shown(ring, camera, screen) }
     game.tick()
-    camera.follow(game, 1.0 / 120.0)
+    camera.follow(game, screen, 1.0 / 120.0)
   }
 }
 
 test "the camera keeps up with the bounce back from the last flight" {
+  screen = Vector(1340.0, 570.0)
   var game = Game(Progress(:descent))
-  var camera = Camera(game)
+  var camera = Camera(game, screen)
   game.throw(Aim(45, 90))
   while game.phase is not :ready {
-    expect is_shown(game.pose().mule.position, camera, Vector(1340.0, 570.0))
+    expect is_shown(game.pose().mule.position, camera, screen)
     game.tick()
-    camera.follow(game, 1.0 / 120.0)
+    camera.follow(game, screen, 1.0 / 120.0)
   }
 
   expect game.misses == 1
 }
 
-// Whether some of the mule shows on a wide screen, all through a flight and any rebound.
-fn is_mule_kept_in_sight(stage: Stage, aim: Aim) -> Bool {
-  var game = Game(Progress(stage))
-  var camera = Camera(game)
+// Whether some of the mule shows all through a flight and any rebound.
+fn is_mule_kept_in_sight(
+  take game: Game,
+  aim: Aim,
+  screen: Vector = Vector(1340.0, 570.0),
+) -> Bool {
+  var camera = Camera(game, screen)
   game.throw(aim)
   while game.phase is :flying(_) | :rebounding(_) {
     game.tick()
-    camera.follow(game, 1.0 / 120.0)
+    camera.follow(game, screen, 1.0 / 120.0)
     mule = Area.around([game.pose().mule.position]).grown(Vector(mule_radius, mule_radius))
-    if not mule.overlaps(camera.shown(Vector(1340.0, 570.0))) { return false }
+    if not mule.overlaps(camera.shown(screen)) { return false }
   }
 
   true
 }
 
 test "the camera keeps up with the bounce back over the greatest peak" {
-  expect is_mule_kept_in_sight(:peak, Aim(47, 98))
+  expect is_mule_kept_in_sight(Game(Progress(:peak)), Aim(47, 98))
 }
 
 test "the mule stays in sight, all across a stage's throws" {
   set_time_limit(120s)
   stage = Stage.all[each(0..Int(Stage.hall))]
   for degrees in 0..=180 by 5 {
-    for strength in 20..=100 by 20 { expect is_mule_kept_in_sight(stage, Aim(degrees, strength)) }
+    for strength in 20..=100 by 20 {
+      expect is_mule_kept_in_sight(Game(Progress(stage)), Aim(degrees, strength))
+    }
   }
 }
 
 test "the mule is in the picture as the last voter votes" {
   watch_poll(thrown(:house_beyond, Aim(26, 70)), 1, game => {
-    expect is_shown(game.pose().mule.position, Camera(game), laptop)
+    expect is_shown(game.pose().mule.position, Camera(game, laptop), laptop)
   })
 }
 
@@ -93,7 +100,7 @@ test "every poll shows the mule, and all its voters at a size that tells them ap
   (screen, least_pixels) =
     each((laptop, 50.0), (tablet, 50.0), (phone, 32.0), (phone_on_its_side, 20.0))
   for poll in polls_at(village) {
-    var game = copy poll, camera = Camera(poll)
+    var game = copy poll, camera = Camera(poll, screen)
     while game.phase is :flying(_) | :dangling(_, _) and game.release() is none {
       if game.line_moved_at(village) > 0.5 {
         expect is_mule_in_full_view(game, camera, screen)
@@ -106,7 +113,45 @@ test "every poll shows the mule, and all its voters at a size that tells them ap
 
       expect is_shown(game.pose().mule.position, camera, screen)
       for _ in 0..4 { game.tick() }
-      camera.follow(game, 1.0 / 30.0)
+      camera.follow(game, screen, 1.0 / 30.0)
+    }
+  }
+}
+
+test "an upright phone shows the mule and the ring half as large again, until the village has voted" {
+  stage = each(Stage.swallows_eave, Stage.last_barley)
+  (waiting, voted) = (Game(Progress(stage)), after_a_missed_swing(stage))
+  (near, whole) = (Camera(waiting, phone), Camera(voted, phone))
+  ring = waiting.course().ring else panic("the stage has no ring")
+  ledge = waiting.course().far_ledge else panic("the stage has no gorge")
+  expect near.scale(phone) > 1.5 * whole.scale(phone) and near.scale(phone) > 0.26
+  expect is_mule_in_full_view(waiting, near, phone)
+    and is_shown(ring + Vector(72.0, 0.0), near, phone)
+  expect is_shown(Vector(ledge.left + 200.0, ledge.y), whole, phone)
+}
+
+test "on an upright phone, the mule stays in the picture through a throw that skips the village" {
+  (stage, aim) = each((Stage.swallows_eave, Aim(40, 100)), (Stage.last_barley, Aim(25, 100)))
+  var game = Game(Progress(stage))
+  var camera = Camera(game, phone)
+  game.throw(aim)
+  while game.phase is not :ready {
+    game.tick()
+    camera.follow(game, phone, 1.0 / 120.0)
+    for side in [-mule_radius, mule_radius] {
+      expect is_shown(game.pose().mule.position + Vector(side, 0.0), camera, phone)
+    }
+  }
+}
+
+test "the mule stays in sight over a village's gorge, before and after its poll" {
+  set_time_limit(120s)
+  stage = each(Stage.swallows_eave, Stage.last_barley)
+  game = if each(false, true) { after_a_missed_swing(stage) } else { Game(Progress(stage)) }
+  screen = each(phone, laptop)
+  for degrees in 0..=180 by 5 {
+    for strength in 20..=100 by 20 {
+      expect is_mule_kept_in_sight(game, Aim(degrees, strength), screen: screen)
     }
   }
 }

@@ -25,7 +25,8 @@ pub view Mountains() {
 fn animate(canvas: HTMLCanvasElement) {
   pen = canvas.get_context("2d") else return
   var last_frame = await Window.next_frame()
-  var camera = Camera(play.game), picture = fit(canvas)
+  var picture = fit(canvas)
+  var camera = Camera(play.game, picture.pixels)
   loop {
     now = await Window.next_frame()
 
@@ -33,8 +34,8 @@ fn animate(canvas: HTMLCanvasElement) {
     seconds = min(now - last_frame, 250.0) / 1000.0
     last_frame = now
     play.advance(seconds)
-    camera.follow(play.game, seconds)
     if pixels_for(canvas) != picture.pixels { picture = fit(canvas) }
+    camera.follow(play.game, picture.pixels, seconds)
 
     // For someone who has asked for less motion, nothing moves except the game itself.
     is_still = Window.matches_media("(prefers-reduced-motion: reduce)")

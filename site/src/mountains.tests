@@ -27,7 +27,8 @@ fn color_at(tab: BrowserTab, stage: Stage, place: Vector) -> Text {
 // The same at another moment of the game, once the camera has come to rest.
 fn color_during(tab: BrowserTab, game: Game, place: Vector) -> Text {
   canvas = tab.bounding_box(css("canvas"))
-  at = Camera(game).to_screen(place, Vector(canvas.width, canvas.height))
+  screen = Vector(canvas.width, canvas.height)
+  at = Camera(game, screen).to_screen(place, screen)
   color = tab.color_at(css("canvas"), at.x, at.y)
   "{color.r.hex(2)}{color.g.hex(2)}{color.b.hex(2)}"
 }
