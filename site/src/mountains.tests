@@ -1,6 +1,7 @@
 import test_tabs { BrowserTab, becomes_true, css, wait }
+import ./art/spyglass { Spyglass }
 import ./art/voters { figures_at }
-import ./player { fling, open_game, pull_back, says }
+import ./player { canvas_size, fling, open_game, pull_back, says }
 import ./polls { thrown }
 import ./rules/aim { Aim }
 import ./rules/flight { Flight }
@@ -13,6 +14,7 @@ with test_tabs
 const box_green = "1f6f6b"
 const coat_brown = "84604a"
 const robe_maroon = "7d2436"
+const door_black = "262a35"
 const dot_red = "b8283e"
 const dot_gold = "e2a930"
 
@@ -26,9 +28,11 @@ fn color_at(tab: BrowserTab, stage: Stage, place: Vector) -> Text {
 
 // The same at another moment of the game, once the camera has come to rest.
 fn color_during(tab: BrowserTab, game: Game, place: Vector) -> Text {
-  canvas = tab.bounding_box(css("canvas"))
-  screen = Vector(canvas.width, canvas.height)
-  at = Camera(game, screen).to_screen(place, screen)
+  screen = canvas_size(tab)
+  pixel_at(tab, Camera(game, screen).to_screen(place, screen))
+}
+
+fn pixel_at(tab: BrowserTab, at: Vector) -> Text {
   color = tab.color_at(css("canvas"), at.x, at.y)
   "{color.r.hex(2)}{color.g.hex(2)}{color.b.hex(2)}"
 }
@@ -86,4 +90,25 @@ test "the last voter and the mule are both drawn during her poll" {
   hem = figures_at(:house_beyond, game)[0].feet + Vector(2.0, -20.0)
   row = List.filled_by(17, i => color_during(tab, game, hem + Vector(F64(i - 8), 0.0)))
   expect row.has(robe_maroon)
+}
+
+test "the last ledge shows the mule, the hall and the hint at once, and the throw is made at once" {
+  set_time_limit(2m)
+  tab = open_game(stage: :descent)
+  (width, height, is_still) = each((1366, 768, false), (390, 800, true))
+  tab.resize(width, height)
+  tab.set_reduced_motion(is_still)
+  wait(300ms)
+
+  (game, screen) = (Game(Progress(:descent)), canvas_size(tab))
+  lens = Spyglass.during(game, Camera(game, screen), screen) else panic("the hall isn't shown")
+  expect pixel_at(tab, lens.center + Vector(0.0, 0.45 * lens.radius)) == door_black
+  expect color_during(tab, game, game.pose().mule.position + shoulder) == coat_brown
+  expect says(tab, "Follow the gold dots: 28° at 100%.")
+
+  tab.resize(1000, 640)
+  fling(tab, 28, 100)
+  expect says(tab, "Away it goes")
+  expect becomes_true(15s, () => tab.is_visible("Carried by one vote"))
+  expect tab.is_visible("49 of 49 ballots, sealed")
 }

@@ -13,6 +13,7 @@ import ./ink { Pen }
 import ./load
 import ./petals
 import ./scenery { Scenery }
+import ./spyglass { Spyglass }
 import ./voters
 
 // The parts that are painted ahead of time, for a canvas of one size.
@@ -32,6 +33,7 @@ pub fn Picture.draw(edit self, pen: Pen, game: Game, aim: Aim?, camera: Camera, 
   ink.round_the_nib(pen)
   @backdrop.draw(pen, camera, seconds)
   @scenery.draw(pen, camera, @pixels)
+  if Spyglass.during(game, camera, @pixels) is some(lens) { lens.draw(pen) }
   ink.placed(pen, camera.to_screen(Vector {}, @pixels), () => {
     guides.draw(pen, game, aim, seconds)
     load.draw_pair(pen, pose_of(game, aim), game.progress.ballots, seconds)
