@@ -1,0 +1,38 @@
+import test_tabs { BoundingBox, BrowserTab, css }
+import ./camera { Camera }
+import ./player { canvas_size, open_game }
+import ./rules/game { Game }
+import ./rules/progress { Progress }
+import ./rules/vector { Vector }
+
+with test_tabs
+
+// Where the mule and its box are in the window, as they stand at the hall.
+fn mule_in(tab: BrowserTab) -> BoundingBox {
+  (game, screen) = (Game(Progress(:hall)), canvas_size(tab))
+  (camera, canvas) = (Camera(game, screen), tab.bounding_box(css("canvas")))
+  corner = camera.to_screen(game.pose().mule.position - Vector(68.0, 110.0), screen)
+  extent = Vector(190.0, 170.0) * camera.scale(screen)
+  BoundingBox { x: canvas.x + corner.x, y: canvas.y + corner.y, width: extent.x, height: extent.y }
+}
+
+fn is_within(inner: BoundingBox, outer: BoundingBox) -> Bool {
+  outer.x <= inner.x <= outer.x + outer.width - inner.width
+    and outer.y <= inner.y <= outer.y + outer.height - inner.height
+}
+
+fn expect_all_in_view(tab: BrowserTab, width: Int, height: Int) {
+  tab.resize(width, height)
+  window = BoundingBox { x: 0.0, y: 0.0, width: F64(width), height: F64(height) }
+  (notice, mule) = (tab.bounding_box(css(".declaration")), mule_in(tab))
+  expect is_within(notice, window) and is_within(mule, window)
+  expect not notice.overlaps(mule)
+
+  parts = tab.bounding_boxes(css(".declaration :is(h2, dt, dd, .score, button)"))
+  expect parts.size == 7
+  for part in parts { expect is_within(part, notice) }
+}
+
+test "the totals, the throws, the button and the mule all show on a phone that's on its side" {
+  expect_all_in_view(open_game(stage: :hall), 800, 360)
+}
