@@ -36,3 +36,15 @@ fn expect_all_in_view(tab: BrowserTab, width: Int, height: Int) {
 test "the totals, the throws, the button and the mule all show on a phone that's on its side" {
   expect_all_in_view(open_game(stage: :hall), 800, 360)
 }
+
+test "they all show in a window of any common shape, with or without the line about the keys" {
+  set_time_limit(2m)
+  tab = open_game(stage: :hall)
+  if each(false, true) { tab.press("tab") }
+  windows = [
+    (1920, 1080), (1366, 768), (1280, 450), (1024, 768), (1000, 640), (900, 800), (844, 390),
+    (800, 600), (768, 1024), (740, 360), (667, 375), (640, 480), (390, 800), (375, 553), (360, 640),
+    (320, 568),
+  ]
+  for (width, height) in windows { expect_all_in_view(tab, width, height) }
+}
