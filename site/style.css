@@ -63,6 +63,7 @@ h1 i {
 
 .plate {
   position: relative;
+  container-type: size;
   margin-top: 5px;
   border: 2px solid var(--black);
 }
@@ -138,6 +139,7 @@ dialog {
 }
 
 .declaration {
+  --headroom: 55cqh;
   position: absolute;
   top: 7%;
   left: 8%;
@@ -181,6 +183,36 @@ dialog {
 
 .score {
   font-style: italic;
+}
+
+/* In a wide picture, the result goes to the left of where camera.stet puts the mule. In any other,
+   it's above the mule. */
+@container (aspect-ratio >= 5 / 3) {
+  .declaration {
+    --room: calc(50cqw - 36cqh);
+    --headroom: 100cqh;
+    left: clamp(4px, var(--room) - 21rem, 8%);
+    width: min(21rem, var(--room) - 4px);
+  }
+}
+
+@container (height < 26rem) or ((height < 34rem) and (aspect-ratio < 2)) {
+  .declaration {
+    top: 4px;
+    gap: clamp(1px, (var(--headroom) - 11rem) / 12, 6px);
+    max-height: calc(100% - 8px);
+    padding: clamp(3px, (var(--headroom) - 11rem) / 8, 12px) 0.5rem;
+    font-size: 0.8rem;
+    line-height: 1.15;
+    border-width: 3px;
+  }
+
+  .declaration dl div { font-size: 1rem; }
+  .declaration button { min-height: 1.9rem; padding-block: 0; }
+}
+
+@container (width < 38rem) and (height < 17rem) {
+  .declaration :is(h3, p:not(.score)) { display: none; }
 }
 
 .packet > footer {

@@ -44,7 +44,7 @@ test "they all show in a window of any common shape, with or without the line ab
   windows = [
     (1920, 1080), (1366, 768), (1280, 450), (1024, 768), (1000, 640), (900, 800), (844, 390),
     (800, 600), (768, 1024), (740, 360), (667, 375), (640, 480), (390, 800), (375, 553), (360, 640),
-    (320, 568),
+    (320, 568), (568, 320),
   ]
   for (width, height) in windows { expect_all_in_view(tab, width, height) }
 }
