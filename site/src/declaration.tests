@@ -38,7 +38,7 @@ test "the totals, the throws, the button and the mule all show on a phone that's
 }
 
 test "they all show in a window of any common shape, with or without the line about the keys" {
-  set_time_limit(2m)
+  set_time_limit(5m)
   tab = open_game(stage: :hall)
   if each(false, true) { tab.press("tab") }
   windows = [

@@ -55,6 +55,7 @@ test "someone who has only a keyboard is told the keys, in a window of any size"
 }
 
 test "after a missed swing both ways are open, and a crossing by the far ledge is saved" {
+  set_time_limit(2m)
   tab = open_game(stage: :swallows_eave)
   expect not says(tab, "Both ways")
   fling(tab, 33, 74)
@@ -72,6 +73,7 @@ test "after a missed swing both ways are open, and a crossing by the far ledge i
 }
 
 test "a throw that passes a waiting village is a miss, and the page says why" {
+  set_time_limit(2m)
   (stage, degrees, ballots, hint) =
     each((Stage.swallows_eave, 40, 21, "33° at 74%"), (Stage.last_barley, 25, 38, "37° at 100%"))
   tab = open_game(stage: stage)

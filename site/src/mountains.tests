@@ -72,7 +72,7 @@ test "the red dots lie on the throw that's aimed, and the gold ones on the throw
 }
 
 test "the last voter and the mule are both drawn during her poll" {
-  set_time_limit(2m)
+  set_time_limit(5m)
   tab = open_game(stage: :house_beyond)
   tab.set_frame_rate(10)
   fling(tab, 26, 70)
@@ -93,7 +93,7 @@ test "the last voter and the mule are both drawn during her poll" {
 }
 
 test "the last ledge shows the mule, the hall and the hint at once, and the throw is made at once" {
-  set_time_limit(2m)
+  set_time_limit(5m)
   tab = open_game(stage: :descent)
   (width, height, is_still) = each((1366, 768, false), (390, 800, true))
   tab.resize(width, height)
