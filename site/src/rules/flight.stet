@@ -1,7 +1,7 @@
 // One flight of the pair, from letting go until it's caught, lands or misses.
 import ./aim { Aim }
 import ./land { Course, course_of }
-import ./pair { Pair, Touches, ticks_per_second }
+import ./pair { Pair, Touches, box_radius, mule_radius, ticks_per_second }
 import ./progress { Progress }
 import ./route { Stage, box_kg, mule_kg }
 
@@ -27,11 +27,14 @@ pub data Flight {
   tumble_left: Int = tumble_ticks,
   // Whether either of the pair has touched the far ledge while it doesn't count.
   has_skipped_village: Bool = false,
+  // Whether either of them has picked the stage's flower.
+  has_flower: Bool = false,
 }
 
 pub fn Flight.new(progress: Progress, aim: Aim) -> Flight {
   // The ring is open to every throw.
   claim result.target != :far_ledge
+  claim not result.has_flower
 
   Flight {
     stage: progress.stage,
@@ -64,11 +67,20 @@ pub fn Flight.tick(edit self) -> Outcome? {
       and old @ticks_left > 0
       and will_touch_far_ledge(old self))
 
+  // The flower is picked just when the box or the mule touches it, even as the flight ends.
+  claim @has_flower
+    == (old @has_flower
+      or (old @ticks_left > 0
+        and course_of(@stage).bloom is some(bloom)
+        and ((@pair.box.position - bloom.center).length() <= bloom.radius + box_radius
+          or (@pair.mule.position - bloom.center).length() <= bloom.radius + mule_radius)))
+
   if @ticks_left <= 0 { return :missed }
   @ticks_left -= 1
 
   course = course_of(@stage)
   touches = @pair.tick(@box_kg)
+  if is_at_flower(course, @pair) { @has_flower = true }
   if @target != :far_ledge and is_at_ring(course, @pair) { return :caught }
   if @target != :ring and is_on_far_ledge(course, touches, @box_kg) { return :landed }
   if @target == :ring and is_either_on_far_ledge(course, touches) { @has_skipped_village = true }
@@ -131,6 +143,12 @@ pub fn Flight.finish(edit self) -> Outcome {
 
 fn is_at_ring(course: Course, pair: Pair) -> Bool {
   course.ring is some(ring) and (pair.box.position - ring).length() <= ring_reach
+}
+
+fn is_at_flower(course: Course, pair: Pair) -> Bool {
+  bloom = course.bloom else return false
+  (pair.box.position - bloom.center).length() <= bloom.radius + box_radius
+    or (pair.mule.position - bloom.center).length() <= bloom.radius + mule_radius
 }
 
 // The box can haul the mule up after it, but only once it's the heavier of the two.

@@ -6,6 +6,7 @@ import ./moves { Leap }
 import ./pair { Pair, ticks_per_second }
 import ./progress { Progress }
 import ./route { Stage, box_kg }
+import ./wildflower { Wildflower }
 
 // The first voter waits for the box to hang still, and then they come up one at a time.
 const opening_ticks = 90
@@ -73,6 +74,12 @@ spec fn has_earned_passage(game: Game) -> Bool {
   }
 
   game.phase is :dangling(_, _) and not game.progress.has_voters_waiting()
+}
+
+pub spec fn is_winning_flower(game: Game) -> Bool {
+  game.phase is :flying(flight)
+    and flight.next_moment().has_flower
+    and flight.next_outcome() is some(:caught | :landed)
 }
 
 // Takes up a journey. If a village was partway through voting, the box is back on its ring.
@@ -146,7 +153,12 @@ pub fn Game.let_go(edit self) {
   if @release() is some(flight) { @begin(:flying(flight)) }
 }
 
-pub fn Game.tick(edit self) {
+// Returns the flower that's won in this instant, if one is.
+pub fn Game.tick(edit self) -> ignorable Wildflower? {
+  // A flower is won just when the flight that picked it catches the ring or lands.
+  claim result
+    == (if is_winning_flower(old self) { Wildflower.at(old @progress.stage) } else { none })
+
   // No ballot is ever lost, and one is added only while the box is at a village's ring.
   claim old @progress.ballots <= @progress.ballots <= old @progress.ballots + 1
   claim if old @phase is not :dangling(_, _) { @progress.ballots == old @progress.ballots }
@@ -204,7 +216,16 @@ pub fn Game.tick(edit self) {
   stand = course_of(@progress.stage).stand
   match edit @phase {
     :ready => {}
-    :flying(flight) => if flight.tick() is some(outcome) { @end_flight(copy flight, outcome) }
+    :flying(flight) => if flight.tick() is some(outcome) {
+      won = if flight.has_flower and outcome != :missed {
+        Wildflower.at(flight.stage)
+      } else {
+        none
+      }
+
+      @end_flight(copy flight, outcome)
+      return won
+    }
     :dangling(_, voted_earlier) => @hold_poll(copy voted_earlier)
     :rebounding(leap) => {
       leap.tick_rebound(@progress.stage, @ticks)
@@ -215,6 +236,8 @@ pub fn Game.tick(edit self) {
       if moves.is_plod_over(foothold, stand, @ticks) { @begin(:ready) }
     }
   }
+
+  none
 }
 
 fn Game.begin(edit self, take phase: Phase) {

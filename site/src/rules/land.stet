@@ -9,6 +9,9 @@ const ledge_margin = 130.0
 
 pub data Ledge { left: F64, right: F64, y: F64 }
 
+// A stage's flower, and a throw that wins it.
+pub data Bloom { center: Vector, radius: F64, aim: Aim }
+
 pub data Course {
   stand: Vector,
   next_stand: Vector,
@@ -16,6 +19,7 @@ pub data Course {
   ring: Vector?,
   far_ledge: Ledge?,
   sure_aim: Aim?,
+  bloom: Bloom?,
 }
 
 const courses = lay_out()
@@ -44,7 +48,14 @@ fn lay_out() -> List<Course> {
       y: next_stand.y,
     })
 
-    laid.push(Course { stand, next_stand, ground, ring, far_ledge, sure_aim: survey.sure_aim })
+    bloom = survey.bloom.map(seen => Bloom {
+      center: placed(stand, seen.center),
+      radius: F64(seen.radius),
+      aim: seen.aim,
+    })
+
+    sure_aim = survey.sure_aim
+    laid.push(Course { stand, next_stand, ground, ring, far_ledge, sure_aim, bloom })
     stand = next_stand
   }
 

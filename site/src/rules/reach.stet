@@ -1,11 +1,13 @@
 // The proof that the route can be traveled. The compiler plays the game itself, by the methods that
 // the page calls, and these claims are about how it got on.
+import ./aim { Aim }
 import ./game { Game, poll_ticks_left }
 import ./land { course_of }
 import ./moves { swing_ticks }
 import ./pair { ticks_per_second }
 import ./progress { Progress }
 import ./route { Stage }
+import ./wildflower { Wildflower }
 
 const delivered = play_from_the_start()
 
@@ -14,11 +16,21 @@ const swings =
 
 const is_every_swing_forgiving = swings.all(can_cross_after_a_missed_swing)
 
+const is_every_flower_winnable = Wildflower.all.all(is_won_by_its_throw)
+
+const won_by_gold_dots = Stage.all.filter_map(flower_won_surely)
+
 // Every village and ledge can be reached with the weight that was gathered before it.
 claim delivered == 49
 
 // A missed swing strands nobody, though the box is heavier when it's thrown at that ring again.
 claim is_every_swing_forgiving
+
+// Every flower can be won with the weight that was gathered before its stage.
+claim is_every_flower_winnable
+
+// The gold dots' throws lead to the first flower, and to no other.
+claim won_by_gold_dots == [Wildflower.musk_rose]
 
 // Returns the number of ballots that reach the hall, or none if a stage isn't passed at first try.
 fn play_from_the_start() -> Int? {
@@ -35,6 +47,30 @@ fn can_cross_after_a_missed_swing(stage: Stage) -> Bool {
   throw_surely(edit game)
   let_go_when(edit game, is_landing: false)
   game.misses == 1 and not game.progress.has_voters_waiting() and pass_stage(edit game)
+}
+
+// The listed throw can be made by the keys, which change the strength by two, and may be a degree
+// off.
+fn is_won_by_its_throw(flower: Wildflower) -> Bool {
+  aim = course_of(flower.stage).bloom?.aim else return false
+  aim.strength % 2 == 0
+    and [-1, 0, 1].all(
+      slip => flower_won(flower.stage, Aim(aim.degrees + slip, aim.strength)) == flower
+    )
+}
+
+fn flower_won_surely(stage: Stage) -> Wildflower? {
+  flower_won(stage, try course_of(stage).sure_aim)
+}
+
+fn flower_won(stage: Stage, aim: Aim) -> Wildflower? {
+  var game = Game(Progress(stage))
+  game.throw(aim)
+  while game.phase is :flying(_) {
+    if game.tick() is some(flower) { return flower }
+  }
+
+  none
 }
 
 fn pass_stage(edit game: Game) -> Bool {
