@@ -127,15 +127,18 @@ dialog {
   pointer-events: none;
 }
 
-.unreadable {
+.reports {
   position: absolute;
   inset: auto 0 0;
+  pointer-events: none;
+}
+
+.unreadable {
   margin: 0;
   padding: 2px 14px;
   text-align: center;
   background: var(--paper);
   border-top: 3px double var(--black);
-  pointer-events: none;
 }
 
 .declaration {
@@ -310,6 +313,75 @@ footer section {
   border-color: var(--black);
 }
 
+.album {
+  width: min(56rem, 100vw - 16px);
+  max-width: none;
+  max-height: calc(100dvh - 16px);
+  padding: 0 12px 12px;
+}
+
+/* The count and the way out stay in sight as the album scrolls. */
+.album header {
+  position: sticky;
+  top: 0;
+  z-index: 1;
+  display: flex;
+  align-items: center;
+  gap: 0.75rem;
+  margin: 0;
+  padding: 8px 0;
+  background: var(--paper);
+}
+
+.album p {
+  margin: 0;
+}
+
+.album .count {
+  margin-inline-start: auto;
+  font-weight: 700;
+  white-space: nowrap;
+}
+
+.album .note {
+  font-style: italic;
+  text-align: center;
+}
+
+.album ol {
+  display: grid;
+  grid-template-columns: repeat(auto-fill, minmax(clamp(6.3rem, 17%, 10rem), 1fr));
+  gap: 8px;
+  margin: 0;
+  padding: 0;
+  list-style: none;
+}
+
+.album li {
+  display: grid;
+  grid-row: span 4;
+  grid-template-rows: subgrid;
+  place-items: center;
+  gap: 2px;
+  margin: 0;
+  padding: 6px 4px;
+  font-size: 0.85rem;
+  line-height: 1.15;
+  text-align: center;
+  background: #fdf9ec;
+  border: 1px solid var(--black);
+}
+
+.album li p {
+  color: #5d5140;
+  font-style: italic;
+}
+
+.album li .name {
+  color: var(--crimson);
+  font-weight: 700;
+}
+
 @media (width < 960px), (height < 500px) {
   .packet { padding: 4px; }
   .packet h2 { font-size: 0.95rem; }
@@ -326,7 +398,10 @@ footer section {
 }
 
 @media (width < 700px) {
-  .packet > header, .packet > footer { grid-template-columns: 1fr 1fr; }
+  .packet > header { grid-template-columns: auto 1fr; gap: 0 6px; padding-inline: 10px; }
+  .packet > footer { grid-template-columns: 1fr 1fr; }
+  .throws, .buttons button { font-size: 0.8rem; }
+  .buttons button { padding-inline: 5px; }
   h1 { grid-area: 1 / 1 / 2 / 3; text-align: center; }
   .directions { grid-area: 1 / 1 / 2 / 3; border-inline: 0; border-bottom: 1px solid var(--black); }
 }

@@ -1,5 +1,7 @@
 // The page is laid out as a seed packet, with the game as its picture.
 import widgets/dialog
+import ./album_page { AlbumPage }
+import ./collection
 import ./declaration { Declaration }
 import ./label { Label }
 import ./lot { FairLot, Lot }
@@ -12,9 +14,10 @@ with Lot = FairLot {}
 with Speaker = WebAudio {}
 
 // The saved journey is wiped only on the player's yes. Every other change to it goes through
-// `play.save`, which can't set back a box that has yet to reach the hall.
+// `play.save`, which can't set back a box that has yet to reach the hall. The album is only added
+// to.
 claim before play.start_again() { dialog.confirm returned true }
-claim never uses Storage.set except [play.start_again, play.save, sound.toggle]
+claim never uses Storage.set except [play.start_again, play.save, collection.save, sound.toggle]
 
 // The lot is the only thing that's left to chance, so no voter is given a choice to reveal. Nothing
 // but the notice at the hall asks how it fell: not the picture, the label or the sound.
@@ -32,18 +35,28 @@ view Page() {
     <div class="plate">
       <Mountains/>
       if play.aim is some(aim) { <output class="aim">{aim.label()}</output> }
-      if play.is_save_unreadable {
-        <p class="unreadable" role="alert">
-          "The saved journey can’t be read, and has been left as it is. This one won’t be saved unless you choose “Start again”."
-        </p>
-      }
+      <Reports/>
       if play.game.is_delivered() {
         <div on.keydown={keep_space(event)}><Declaration/></div>
       }
     </div>
     <Label/>
+    if play.is_album_open { <AlbumPage/> }
     <dialog.ConfirmDialog/>
   </main>
+}
+
+view Reports() {
+  <div class="reports">
+    if play.is_save_unreadable {
+      <p class="unreadable" role="alert">
+        "The saved journey can’t be read, and has been left as it is. This one won’t be saved unless you choose “Start again”."
+      </p>
+    }
+    if collection.has_damage_to_report {
+      <p class="unreadable" role="alert">{album_page.damage_report}</p>
+    }
+  </div>
 }
 
 // Space belongs to a button that has the focus, and not to the game.
@@ -53,6 +66,7 @@ fn keep_space(event: KeyEvent) {
 
 view Buttons() {
   <div class="buttons" on.keydown={keep_space(event)}>
+    <button on.click={play.open_album()}>"Album"</button>
     <button on.click={sound.toggle()}>
       if sound.is_on { "Sound on" } else { "Sound off" }
     </button>

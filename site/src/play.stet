@@ -1,6 +1,7 @@
 // The state of the game that's being played, and what a player can do to it.
 import storage
 import widgets/dialog
+import ./collection
 import ./cues { cue_between }
 import ./lot { Lot }
 import ./rules/aim { Aim }
@@ -46,6 +47,10 @@ pub var game = Game(@journal.progress)
 // The journey that's shown is always the one that's kept.
 tested claim @game.progress == @journal.progress
 
+// A journey from before there was an album opens the stages behind it.
+pub live album = collection.album.at(@game.progress.stage)
+pub var is_album_open = false
+
 // How the box is pulled back, if it is.
 pub var aim: Aim? = none
 
@@ -65,6 +70,28 @@ fn resume() {
   relax()
 }
 
+// Such a journey's stages are saved even if it isn't played. That waits a little, so as not to
+// write over an album that's coming back after a crash.
+task save_stages_behind {
+  restart on @game.progress.stage
+
+  await sleep(3s)
+  collection.save(@game.progress.stage)
+}
+
+pub fn open_album() {
+  relax()
+  @is_album_open = true
+}
+
+pub fn close_album() {
+  @is_album_open = false
+
+  // The album has shown any report of damage, so that can go.
+  collection.save(@game.progress.stage)
+  collection.dismiss_report()
+}
+
 pub action ask_to_start_again() {
   skip if running
 
@@ -81,6 +108,8 @@ pub action ask_to_start_again() {
 }
 
 fn start_again() {
+  collection.save(@game.progress.stage)
+
   // The slot may already show a new journal in place of an unreadable one, and then `set` would
   // write nothing.
   if @is_save_unreadable { _ = Storage.set(:unsent, save_key, none) }
@@ -90,6 +119,7 @@ fn start_again() {
 }
 
 pub fn hold_another_election() {
+  collection.save(@game.progress.stage)
   save(:another_election)
   resume()
 }
@@ -105,7 +135,11 @@ pub fn advance(seconds: F64) {
 
 fn tick() {
   before = copy @game
-  @game.tick()
+  won = @game.tick()
+  if won is not none or @game.progress.stage != before.progress.stage {
+    collection.save(@game.progress.stage, won: won)
+  }
+
   if @game.progress != before.progress { save_progress() }
   if cue_between(before, @game) is some(cue) { sound.play(cue) }
 }
@@ -183,7 +217,10 @@ pub fn lift(event: PointerEvent) {
 }
 
 pub fn key_down(event: KeyEvent) {
-  if event.ctrl or event.alt or event.meta or ask_to_start_again.running { return }
+  if event.ctrl or event.alt or event.meta or ask_to_start_again.running or @is_album_open {
+    return
+  }
+
   match event.key {
     "ArrowUp" => nudge(1, 0)
     "ArrowDown" => nudge(-1, 0)

@@ -74,3 +74,22 @@ pub fn swing_across(tab: BrowserTab, stage: Stage) {
   wait(if stage == :swallows_eave { 1250ms } else { 3250ms })
   tab.press("space")
 }
+
+// What some part of the album says, on opening it for a moment.
+pub fn in_album(tab: BrowserTab, selector: Str) -> Text {
+  tab.click("Album")
+  words = text_of(tab, ".album :is({selector})")
+  tab.press("escape")
+  words
+}
+
+// A journey as it was saved before there was an album.
+pub const old_save = `{"progress":{"stage":"stair","ballots":29},"throws":7}`
+
+pub fn open_old_save(album: Str? = none) -> BrowserTab {
+  tab = open_game()
+  tab.store(:unsent, "journal", old_save, is_heard: false)
+  tab.store(:unsent, "album", album, is_heard: false)
+  tab.reload()
+  tab
+}
