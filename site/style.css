@@ -68,7 +68,7 @@ h1 i {
   border: 2px solid var(--black);
 }
 
-canvas {
+#mountains {
   position: absolute;
   width: 100%;
   height: 100%;
@@ -77,7 +77,7 @@ canvas {
   user-select: none;
 }
 
-canvas:active {
+#mountains:active {
   cursor: grabbing;
 }
 
@@ -125,6 +125,11 @@ dialog {
   border: 3px double var(--black);
   translate: -50%;
   pointer-events: none;
+}
+
+/* In a short picture it would hide a flower, so it goes over the rock. */
+@container (height < 26rem) {
+  .aim { top: auto; bottom: 4px; z-index: 1; }
 }
 
 .reports {
@@ -380,6 +385,44 @@ footer section {
 .album li .name {
   color: var(--crimson);
   font-weight: 700;
+}
+
+.mount {
+  box-sizing: border-box;
+  width: clamp(3.5rem, 11vmin, 5rem);
+  aspect-ratio: 1;
+  background: #ebdfbd;
+  border: 1px dashed #7a6a50;
+}
+
+canvas.mount {
+  border-style: solid;
+}
+
+.album.full {
+  border-color: var(--gold);
+  box-shadow: 0 0 0 3px var(--crimson), 0 0 40px var(--gold);
+}
+
+.album .flourish {
+  margin-bottom: 8px;
+  padding: 4px;
+  color: #f5cc62;
+  font-weight: 700;
+  letter-spacing: 0.05em;
+  text-align: center;
+  background: var(--crimson);
+  outline: 1px solid var(--gold);
+  outline-offset: -3px;
+}
+
+@media (prefers-reduced-motion: no-preference) {
+  .album.full .mount { animation: nod 1.2s ease-in-out 2; }
+}
+
+@keyframes nod {
+  25% { rotate: -6deg; }
+  75% { rotate: 6deg; }
 }
 
 @media (width < 960px), (height < 500px) {

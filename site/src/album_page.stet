@@ -1,19 +1,29 @@
 // The album, with a mount for each stage's flower.
+import browser
 import widgets/dialog
+import ./art/ink
+import ./art/sprigs
 import ./collection
 import ./play
 import ./rules/route { Stage }
+import ./rules/vector { Vector }
 import ./rules/wildflower { Wildflower }
 
 pub const damage_report = "The saved album can’t be read, and has been begun afresh."
 
 pub view AlbumPage() {
-  <dialog.Dialog class="album" aria-label="Album" on.close={play.close_album()}>
+  <dialog.Dialog
+    class="album"
+    class.full={play.album.is_full()}
+    aria-label="Album"
+    on.close={play.close_album()}
+  >
     <header>
       <h2>"Mountain flowers"</h2>
       <p class="count" role="status">{play.album.label()}</p>
       <button on.click={play.close_album()}>"Close"</button>
     </header>
+    if play.album.is_full() { <p class="flourish">"❦ Every flower of the district ❦"</p> }
     if collection.has_damage_to_report { <p class="note">{damage_report}</p> }
     <ol>
       for stage in Stage.all.filter(stage => stage != :hall) {
@@ -27,9 +37,37 @@ view Mount(stage: Stage) {
   <li>
     <h3>{stage.title}</h3>
     match Wildflower.at(stage) {
-      some(flower) if play.album.has(flower) => <p class="name">{flower.title}</p>
-      some(_) => <p>"Not yet picked"</p>
-      none => <p>"No flower grows here"</p>
+      some(flower) if play.album.has(flower) => {
+        <canvas class="mount" aria-hidden="true" on.mount={press(element, flower)}></canvas>
+        <p class="name">{flower.title}</p>
+      }
+      some(_) => {
+        <div class="mount"></div>
+        <p>"Not yet picked"</p>
+      }
+      none => {
+        <div></div>
+        <p>"No flower grows here"</p>
+      }
     }
   </li>
+}
+
+// Paints a flower flat on its mount, with a strip of paper over the stalk.
+fn press(canvas: HTMLCanvasElement, flower: Wildflower) {
+  pixels = 240.0
+  canvas.width = pixels
+  canvas.height = pixels
+  pen = canvas.get_context("2d") else return
+  ink.round_the_nib(pen)
+  ink.placed(
+    pen,
+    Vector(pixels, pixels) / 2.0,
+    () => {
+      sprigs.draw(pen, flower)
+      ink.shape(pen, "M-9 37H11V43H-9Z", ink.paper, width: 0.6)
+    },
+    turn: 0.15,
+    size: pixels / (2.0 * sprigs.radius),
+  )
 }

@@ -10,6 +10,9 @@ test "the album has the fifteen stages in order, and names just the flowers that
   mounts = tab.texts(css(".album li p"))
   expect mounts[..4] == ["Musk Rose", "Not yet picked", "Himalayan Indigo", "Not yet picked"]
   expect mounts[14] == "No flower grows here" and text_of(tab, ".count") == "2 of 14 flowers"
+  expect tab.count(css("canvas.mount")) == 2 and tab.count(css("div.mount")) == 12
+  expect tab.color_at(css("li:first-child canvas"), 36.0, 29.0).r > 200
+  expect tab.count(css(".flourish")) == 0
   tab.tap("Close")
   expect tab.count(css(".album")) == 0
 }

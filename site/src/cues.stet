@@ -1,7 +1,7 @@
 // The moments in a game that make a sound.
 import ./rules/game { Game }
 
-pub type Cue = twang | bell | ballot | bounce | onward | fanfare
+pub type Cue = twang | bell | ballot | bounce | onward | fanfare | flower
 
 pub fn cue_between(before: Game, after: Game) -> Cue? {
   if after.progress.ballots > before.progress.ballots { return :ballot }

@@ -39,7 +39,8 @@ fn animate(canvas: HTMLCanvasElement) {
 
     // For someone who has asked for less motion, nothing moves except the game itself.
     is_still = Window.matches_media("(prefers-reduced-motion: reduce)")
-    picture.draw(pen, play.game, play.aim, camera, if is_still { 0.0 } else { now / 1000.0 })
+    time = if is_still { 0.0 } else { now / 1000.0 }
+    picture.draw(pen, play.game, play.aim, play.album, camera, time)
   }
 }
 

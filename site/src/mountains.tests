@@ -8,6 +8,7 @@ import ./rules/flight { Flight }
 import ./rules/game { Game }
 import ./rules/progress { Progress }
 import ./rules/route { Stage }
+import ./rules/wildflower { Wildflower, bloom_of }
 
 with test_tabs
 
@@ -17,6 +18,8 @@ const robe_maroon = "7d2436"
 const door_black = "262a35"
 const dot_red = "b8283e"
 const dot_gold = "e2a930"
+const unwon_blue = "22304a"
+const won_cream = "f4e8c9"
 
 // A plain patch of the mule's coat, measured from its middle.
 const shoulder = Vector(29.0, -16.0)
@@ -111,4 +114,39 @@ test "the last ledge shows the mule, the hall and the hint at once, and the thro
   expect says(tab, "Away it goes")
   expect becomes_true(15s, () => tab.is_visible("Carried by one vote"))
   expect tab.is_visible("49 of 49 ballots, sealed")
+}
+
+// A plain patch of a flower's roundel.
+fn beside_sprig(flower: Wildflower) -> Vector {
+  bloom = bloom_of(flower)
+  bloom.center + Vector(-0.76, 0.2) * bloom.radius
+}
+
+test "a flower leaves its place when it's picked, and is back after a miss" {
+  set_time_limit(2m)
+  tab = open_game(stage: :millstone)
+  expect color_at(tab, :millstone, beside_sprig(:balsam)) == unwon_blue
+  fling(tab, 82, 100)
+  wait(750ms)
+  expect says(tab, "Away it goes")
+
+  // The camera has moved a little, so this looks all around.
+  for step in -4..=4 {
+    expect color_at(tab, :millstone, beside_sprig(:balsam) + Vector(0.0, F64(step * 20)))
+      != unwon_blue
+  }
+
+  wait(8s)
+  expect color_at(tab, :millstone, beside_sprig(:balsam)) == unwon_blue
+}
+
+test "a flower that has been won grows back, marked" {
+  set_time_limit(2m)
+  tab = open_game()
+  expect color_at(tab, :apricot_terrace, beside_sprig(:musk_rose)) == unwon_blue
+  fling(tab, 40, 80)
+  expect becomes_true(2s, () => says(tab, "The poll is open"))
+  tab.reload()
+  wait(500ms)
+  expect color_at(tab, :apricot_terrace, beside_sprig(:musk_rose)) == won_cream
 }

@@ -141,6 +141,7 @@ fn tick() {
   }
 
   if @game.progress != before.progress { save_progress() }
+  if won is not none { sound.play(:flower) }
   if cue_between(before, @game) is some(cue) { sound.play(cue) }
 }
 

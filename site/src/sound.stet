@@ -19,6 +19,7 @@ pub fn play(cue: Cue) {
     :bounce => tone(80.0, 240.0, 0.7)
     :onward => tune([392.0, 523.3, 587.3])
     :fanfare => tune([392.0, 440.0, 523.3, 587.3, 659.3, 587.3, 784.0])
+    :flower => tune([1046.5, 1318.5, 1568.0])
   }
 }
 

@@ -49,3 +49,11 @@ test "the sound's switch leaves the saved journey alone" with test_tabs {
   tab.click("Sound off")
   expect tab.stored(:unsent, "journal") == `{"progress":{"stage":"stair","ballots":29},"throws":0}`
 }
+
+test "a flower chimes as it's won" with test_tabs, Speaker = Silence {} {
+  tab = open_game()
+  fling(tab, 40, 80)
+  wait(1s)
+  expect Speaker.play.calls.map(call => call.args.tone.from_pitch)
+    == [110.0, 1046.5, 1318.5, 1568.0, 784.0, 1180.0]
+}

@@ -2,10 +2,12 @@
 import browser
 import ../camera { Camera }
 import ../rules/aim { Aim }
+import ../rules/album { Album }
 import ../rules/game { Game }
 import ../rules/pair { Pair }
 import ../rules/vector { Vector }
 import ./backdrop { Backdrop }
+import ./blooms
 import ./border
 import ./flowers { Trusses }
 import ./guides
@@ -29,12 +31,21 @@ pub fn Picture.new(pixels: Vector) -> Picture {
   }
 }
 
-pub fn Picture.draw(edit self, pen: Pen, game: Game, aim: Aim?, camera: Camera, seconds: F64) {
+pub fn Picture.draw(
+  edit self,
+  pen: Pen,
+  game: Game,
+  aim: Aim?,
+  album: Album,
+  camera: Camera,
+  seconds: F64,
+) {
   ink.round_the_nib(pen)
   @backdrop.draw(pen, camera, seconds)
   @scenery.draw(pen, camera, @pixels)
   if Spyglass.during(game, camera, @pixels) is some(lens) { lens.draw(pen) }
   ink.placed(pen, camera.to_screen(Vector {}, @pixels), () => {
+    blooms.draw(pen, game, album)
     guides.draw(pen, game, aim, seconds)
     load.draw_pair(pen, pose_of(game, aim), game.progress.ballots, seconds)
     voters.draw(pen, game, camera.shown(@pixels))
