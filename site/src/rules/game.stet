@@ -92,6 +92,11 @@ pub fn Game.new(progress: Progress) -> Game {
   Game { progress, phase: :dangling(Pair.standing_at(course.stand), voted), ticks: opening_ticks }
 }
 
+// The pair bouncing back from anywhere to a stage's ledge, with the box as it is on arriving there.
+pub fn Game.sent_back(stage: Stage, from: Pair, has_landed: Bool) -> Game {
+  Game { progress: Progress(stage), phase: :rebounding(Leap { from, has_landed }) }
+}
+
 pub fn Game.course(self) -> read Course { course_of(@progress.stage) }
 
 pub fn Game.is_delivered(self) -> Bool { @phase is :ready and @progress.stage == :hall }
@@ -172,7 +177,10 @@ pub fn Game.tick(edit self) -> ignorable Wildflower? {
       none => @phase is :flying(rest)
         and identical(rest, flight.next_moment())
         and 0 <= rest.ticks_left < flight.ticks_left
-      some(:missed) => @phase is :rebounding(_) and @ticks == 0 and @misses == old @misses + 1
+      some(:missed) => @phase is :rebounding(leap)
+        and not leap.has_landed
+        and @ticks == 0
+        and @misses == old @misses + 1
       some(:caught) => @phase is :dangling(_, _) and @progress == old @progress
       some(:landed) => @phase is :plodding(_, _) and @progress.stage == (old @progress.stage).next()
     }
@@ -187,9 +195,11 @@ pub fn Game.tick(edit self) -> ignorable Wildflower? {
 
   // A miss costs nothing, and soon leads to another throw from the same ledge.
   claim if @phase is :rebounding(_) or old @phase is :rebounding(_) { @progress == old @progress }
-  claim if old @phase is :rebounding(_) {
+  claim if old @phase is :rebounding(was) {
     @phase is :ready
-      or (@phase is :rebounding(_) and old @ticks < @ticks < moves.rebound_ticks(@progress.stage))
+      or (@phase is :rebounding(leap)
+        and leap.has_landed == was.has_landed
+        and old @ticks < @ticks < moves.rebound_ticks(@progress.stage, leap))
   }
 
   // A poll is over within nine seconds, and only when everyone has voted.
@@ -229,7 +239,7 @@ pub fn Game.tick(edit self) -> ignorable Wildflower? {
     :dangling(_, voted_earlier) => @hold_poll(copy voted_earlier)
     :rebounding(leap) => {
       leap.tick_rebound(@progress.stage, @ticks)
-      if @ticks >= moves.rebound_ticks(@progress.stage) { @begin(:ready) }
+      if @ticks >= moves.rebound_ticks(@progress.stage, leap) { @begin(:ready) }
     }
     :plodding(leap, foothold) => {
       leap.tick_plod(foothold, @ticks)

@@ -24,14 +24,15 @@ const swing_radians = 1.1
 // How far short of a ring the mule may stand during a poll.
 const furthest_wait = 260.0
 
-// It's a long way back from the last flight.
-pub fn rebound_ticks(stage: Stage) -> Int {
-  if stage == :descent { 400 } else { 160 }
+// It's a long way back from the last flight, and from the far ledge on a visit.
+pub fn rebound_ticks(stage: Stage, leap: Leap) -> Int {
+  if stage == :descent { return 400 }
+  if leap.has_landed { 240 } else { 160 }
 }
 
 // A leap through the air from the pose `from`, of which `share` has been made. It keeps to the
 // ticks, except that it falls behind for a moment while one of the pair is hauled up a cliff.
-pub data Leap { from: Pair, share: F64 = 0.0 }
+pub data Leap { from: Pair, share: F64 = 0.0, has_landed: Bool = false }
 
 // Goes as far toward the share that's `due` as it can without either of the pair jumping.
 fn Leap.advance(edit self, due: F64, pose_of: fn(Leap) -> Pair) {
@@ -55,7 +56,7 @@ pub fn rebound(leap: Leap, stage: Stage) -> Pair {
 }
 
 pub fn Leap.tick_rebound(edit self, stage: Stage, ticks: Int) {
-  @advance(share_of(ticks, rebound_ticks(stage)), leap => rebound(leap, stage))
+  @advance(share_of(ticks, rebound_ticks(stage, self)), leap => rebound(leap, stage))
 }
 
 fn settle(leap: Leap, foothold: F64) -> Pair {

@@ -1,0 +1,81 @@
+import ./land { ground_at }
+import ./wildflower { bloom_of }
+
+pub fn visit_to(stage: Stage) -> Visit {
+  Visit.begin(stage, Album().at(:hall), Game(Progress(:hall))) else panic("the stage is closed")
+}
+
+// Makes a throw, and expects that the pair neither jump nor enter the rock on their way back.
+pub fn throw_and_return(edit visit: Visit, aim: Aim) {
+  ledge = visit.game.pose()
+  visit.throw(aim)
+  while not visit.game.can_throw() {
+    before = visit.game.pose()
+    visit.tick()
+    after = visit.game.pose()
+    for (from, to) in [(before.mule, after.mule), (before.box, after.box)] {
+      expect (to.position - from.position).length() < 30.0
+      expect to.position.y < ground_at(to.position.x).y
+    }
+  }
+
+  expect visit.game.pose() == ledge
+}
+
+test "every throw ends as it would on arriving, and the pair come back smoothly" {
+  set_time_limit(120s)
+  stage = Stage.all[each(0..Int(Stage.hall))]
+  var visit = visit_to(stage), successes = 0
+  for degrees in 0..=90 by 2 {
+    for strength in 50..=100 by 10 {
+      aim = Aim(degrees, strength)
+      throw_and_return(edit visit, aim)
+      var flight = Flight(Progress(stage), aim)
+      outcome = flight.finish()
+      is_won = flight.has_flower and outcome != :missed
+      expect visit.ending
+        == Ending { outcome, won: if is_won { Wildflower.at(stage) } else { none } }
+      if outcome != :missed { successes += 1 }
+    }
+  }
+
+  expect successes > 0
+}
+
+test "the way back from beyond the greatest peak doesn't end in a jump" {
+  var visit = visit_to(:peak)
+  throw_and_return(edit visit, Aim(63, 94))
+  expect visit.ending?.outcome == :landed
+}
+
+test "any other throw comes back as smoothly" (stage: Stage, aim: Aim) {
+  var visit = visit_to(if stage == :hall { :descent } else { stage })
+  throw_and_return(edit visit, aim)
+}
+
+test "a flower's throw is offered after four throws of any kind, and wins it" {
+  flower = each(Wildflower.all)
+  var visit = visit_to(flower.stage), album = Album()
+  sure = visit.game.course().sure_aim else panic("the stage has no throw")
+  for aim in [Aim(120, 30), Aim(120, 30), sure, Aim(120, 30)] {
+    expect visit.flower_hint(album) is none and visit.hint() is none
+    throw_and_return(edit visit, aim)
+  }
+
+  expect visit.flower_hint(album) == bloom_of(flower).aim
+  throw_and_return(edit visit, bloom_of(flower).aim)
+  expect visit.ending?.won == flower
+  album.enter(flower.stage, flower)
+  expect visit.flower_hint(album) is none
+}
+
+test "a visit is refused to a stage that isn't passed, and while the pair are on the move" {
+  var game = Game(Progress(:stair))
+  album = Album().at(:stair)
+  expect Stage.all.filter(stage => Visit.begin(stage, album, game) is not none) == Stage.all[..7]
+  game.throw(Aim(62, 100))
+  while game.phase is not :ready {
+    expect Visit.begin(:millstone, album, game) is none
+    game.tick()
+  }
+}
