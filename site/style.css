@@ -349,6 +349,7 @@ footer section {
 }
 
 .album .note {
+  margin-bottom: 6px;
   font-style: italic;
   text-align: center;
 }
@@ -385,6 +386,16 @@ footer section {
 .album li .name {
   color: var(--crimson);
   font-weight: 700;
+}
+
+.album button, .way-back button {
+  min-height: 2rem;
+  padding-block: 0;
+}
+
+.album button {
+  background: var(--paper);
+  border: 1px solid var(--black);
 }
 
 .mount {

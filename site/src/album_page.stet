@@ -11,6 +11,8 @@ import ./rules/wildflower { Wildflower }
 
 pub const damage_report = "The saved album can’t be read, and has been begun afresh."
 
+live is_waiting = play.on_show.phase is :ready
+
 pub view AlbumPage() {
   <dialog.Dialog
     class="album"
@@ -24,7 +26,14 @@ pub view AlbumPage() {
       <button on.click={play.close_album()}>"Close"</button>
     </header>
     if play.album.is_full() { <p class="flourish">"❦ Every flower of the district ❦"</p> }
-    if collection.has_damage_to_report { <p class="note">{damage_report}</p> }
+    if collection.has_damage_to_report { <p class="note damage">{damage_report}</p> }
+    <p class="note visits" role="status">
+      if @is_waiting {
+        "You can visit any stage that you’ve passed."
+      } else {
+        "No visits until the pair are waiting on a ledge."
+      }
+    </p>
     <ol>
       for stage in Stage.all.filter(stage => stage != :hall) {
         <Mount stage={stage}/>
@@ -49,6 +58,17 @@ view Mount(stage: Stage) {
         <div></div>
         <p>"No flower grows here"</p>
       }
+    }
+    if play.album.has_passed(stage) {
+      <button
+        aria-label="Visit {stage.title}"
+        disabled={not @is_waiting}
+        on.click={play.begin_visit(stage)}
+      >
+        "Visit"
+      </button>
+    } else {
+      <small>"Not yet passed"</small>
     }
   </li>
 }

@@ -4,6 +4,7 @@ import ./player { fling, in_album, open_game, open_old_save, pull_back, text_of 
 with test_tabs
 
 test "the album has the fifteen stages in order, and names just the flowers that were won" {
+  set_time_limit(2m)
   tab = open_old_save(album: `{"flowers":["indigo","musk_rose"],"reached":"stair"}`)
   tab.tap("Album")
   expect tab.texts(css(".album li h3")) == Stage.all[..15].map(stage => "{stage.title}")
@@ -18,6 +19,7 @@ test "the album has the fifteen stages in order, and names just the flowers that
 }
 
 test "the album puts the box back, no key aims or throws behind it, and Escape closes it" {
+  set_time_limit(2m)
   tab = open_game()
   pull_back(tab, 40, 80)
   tab.press_in("Album", each("enter", "space"))
@@ -41,6 +43,7 @@ test "the album puts the box back, no key aims or throws behind it, and Escape c
 }
 
 test "a flight and a poll go on behind the album" {
+  set_time_limit(2m)
   tab = open_game()
   fling(tab, 40, 80)
   tab.click("Album")

@@ -36,8 +36,8 @@ view Page() {
       <Mountains/>
       if play.aim is some(aim) { <output class="aim">{aim.label()}</output> }
       <Reports/>
-      if play.game.is_delivered() {
-        <div on.keydown={keep_space(event)}><Declaration/></div>
+      if play.on_show.is_delivered() {
+        <div on.keydown={play.keep_space(event)}><Declaration/></div>
       }
     </div>
     <Label/>
@@ -59,13 +59,8 @@ view Reports() {
   </div>
 }
 
-// Space belongs to a button that has the focus, and not to the game.
-fn keep_space(event: KeyEvent) {
-  if event.key == " " { event.stop_propagation() }
-}
-
 view Buttons() {
-  <div class="buttons" on.keydown={keep_space(event)}>
+  <div class="buttons" on.keydown={play.keep_space(event)}>
     <button on.click={play.open_album()}>"Album"</button>
     <button on.click={sound.toggle()}>
       if sound.is_on { "Sound on" } else { "Sound off" }

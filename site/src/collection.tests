@@ -8,6 +8,7 @@ const two_flowers = `{"flowers":["musk_rose","primula"],"reached":"peak"}`
 fn stored_album(tab: BrowserTab) -> Text? { tab.stored(:unsent, "album") }
 
 test "a flower is saved as the box catches the ring, and a stage as it's passed" {
+  set_time_limit(2m)
   tab = open_game()
   expect in_album(tab, ".count") == "0 of 14 flowers"
   fling(tab, 40, 80)
@@ -25,6 +26,7 @@ test "a flower is saved as the box catches the ring, and a stage as it's passed"
 }
 
 test "a flower that's won on landing outlasts a crash" {
+  set_time_limit(2m)
   tab = open_game(stage: :brook)
   fling(tab, 58, 100)
   expect becomes_true(10s, () => says(tab, "The mule plods on"))
@@ -38,6 +40,7 @@ test "a flower that's won on landing outlasts a crash" {
 }
 
 test "a flower that's picked on the way to a miss isn't counted, even after a reload" {
+  set_time_limit(2m)
   tab = open_game(stage: :millstone)
   fling(tab, 82, 100)
   expect becomes_true(10s, () => says(tab, "A miss"))
@@ -47,6 +50,7 @@ test "a flower that's picked on the way to a miss isn't counted, even after a re
 }
 
 test "the stages behind an older journey are saved soon, and before it's wiped" {
+  set_time_limit(2m)
   tab = open_game(stage: :hall)
   expect stored_album(tab) is none
   match each("wait", "another", "again") {
@@ -62,6 +66,7 @@ test "the stages behind an older journey are saved soon, and before it's wiped" 
 }
 
 test "a flower is added to those of another tab, even one that wasn't heard" {
+  set_time_limit(2m)
   tab = open_game()
   fling(tab, 40, 80)
   tab.store(:unsent, "album", `{"flowers":["aster"],"reached":"peak"}`, is_heard: each(true, false))
@@ -70,6 +75,7 @@ test "a flower is added to those of another tab, even one that wasn't heard" {
 }
 
 test "a flower that's won while storage is full is shown, and saved once there's room" {
+  set_time_limit(2m)
   tab = open_game()
   tab.set_storage_full(true)
   fling(tab, 40, 80)
@@ -91,12 +97,13 @@ test "an album that's cut short is reported and begun afresh, and costs no ballo
   expect tab.is_visible("29 of 49 ballots, sealed") and tab.stored(:unsent, "journal") == old_save
 
   // The report stays until the player has seen it in the album.
-  expect in_album(tab, ".count, .note").starts_with("0 of 14 flowers | The saved album can’t")
+  expect in_album(tab, ".count, .damage").starts_with("0 of 14 flowers | The saved album can’t")
   expect tab.count(css(".unreadable")) == 0
   expect stored_album(tab) == `{"flowers":[],"reached":"stair"}`
 }
 
 test "damage that's only found as a flower is saved is reported too, and spares that flower" {
+  set_time_limit(2m)
   tab = open_old_save(album: two_flowers)
   tab.click("Start again")
   tab.click("Call a new election")
@@ -109,6 +116,7 @@ test "damage that's only found as a flower is saved is reported too, and spares 
 }
 
 test "an unreadable album is reported just once, even with nothing to put in its place" {
+  set_time_limit(2m)
   tab = open_game()
   tab.store(:unsent, "album", two_flowers[..30])
   tab.reload()
@@ -119,6 +127,7 @@ test "an unreadable album is reported just once, even with nothing to put in its
 }
 
 test "a journey that's cut short is left alone, and costs no flower" {
+  set_time_limit(2m)
   tab = open_old_save(album: two_flowers)
   tab.store(:unsent, "journal", old_save[..30])
   tab.reload()

@@ -3,8 +3,12 @@ import ./play
 import ./rules/route { Stage, box_kg, electorate, mule_kg }
 import ./words
 
-live progress = play.game.progress
-live directions = words.directions(play.game)
+live progress = play.on_show.progress
+
+live directions = match play.visit {
+  some(visit) => words.directions_on_visit(visit, play.album)
+  none => words.directions(play.game)
+}
 
 pub view Label() {
   <footer>
@@ -14,7 +18,7 @@ pub view Label() {
       <p role="status">{@directions}</p>
       <small>"Keys: ↑ ↓ aim · ← → strength · Space to throw or let go"</small>
     </section>
-    <Contents/>
+    if play.visit is none { <Contents/> } else { <WayBack/> }
   </footer>
 }
 
@@ -56,5 +60,12 @@ view Contents() {
         </span>
       }
     </div>
+  </section>
+}
+
+view WayBack() {
+  <section class="way-back" on.keydown={play.keep_space(event)}>
+    <h3>"Visiting, with a practice box"</h3>
+    <button class="primary" on.click={play.end_visit()}>"Back to the election"</button>
   </section>
 }

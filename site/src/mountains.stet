@@ -3,6 +3,7 @@ import browser
 import ./art/picture { Picture }
 import ./camera { Camera }
 import ./play
+import ./rules/route { Stage }
 import ./rules/vector { Vector }
 
 // A larger canvas than this costs more time than it adds sharpness.
@@ -26,7 +27,8 @@ fn animate(canvas: HTMLCanvasElement) {
   pen = canvas.get_context("2d") else return
   var last_frame = await Window.next_frame()
   var picture = fit(canvas)
-  var camera = Camera(play.game, picture.pixels)
+  var camera = Camera(play.on_show, picture.pixels)
+  var visited = visited_stage()
   loop {
     now = await Window.next_frame()
 
@@ -35,14 +37,20 @@ fn animate(canvas: HTMLCanvasElement) {
     last_frame = now
     play.advance(seconds)
     if pixels_for(canvas) != picture.pixels { picture = fit(canvas) }
-    camera.follow(play.game, picture.pixels, seconds)
+
+    // A visit can be a long way off, so the camera cuts to it and back.
+    if visited != visited_stage() { camera = Camera(play.on_show, picture.pixels) }
+    visited = visited_stage()
+    camera.follow(play.on_show, picture.pixels, seconds)
 
     // For someone who has asked for less motion, nothing moves except the game itself.
     is_still = Window.matches_media("(prefers-reduced-motion: reduce)")
     time = if is_still { 0.0 } else { now / 1000.0 }
-    picture.draw(pen, play.game, play.aim, play.album, camera, time)
+    picture.draw(pen, play.on_show, play.aim, play.album, camera, time)
   }
 }
+
+fn visited_stage() -> Stage? { play.visit?.game.progress.stage }
 
 fn pixels_for(canvas: HTMLCanvasElement) -> Vector {
   (width, height) = (F64(max(canvas.client_width, 100)), F64(max(canvas.client_height, 100)))

@@ -2,13 +2,15 @@
 import storage
 import widgets/dialog
 import ./collection
-import ./cues { cue_between }
+import ./cues { cue_between, cue_on_visit }
 import ./lot { Lot }
 import ./rules/aim { Aim }
 import ./rules/game { Game }
 import ./rules/journal { Entry, Journal }
 import ./rules/pair { tick_seconds }
+import ./rules/route { Stage }
 import ./rules/vector { Vector }
+import ./rules/visit { Visit }
 import ./sound { Speaker }
 
 const save_key = "journal"
@@ -44,8 +46,12 @@ pub live is_save_unreadable =
 pub live journal = if @is_save_unreadable { @in_memory } else { @saved.value }
 pub var game = Game(@journal.progress)
 
-// The journey that's shown is always the one that's kept.
+// The election that's played is always the one that's kept.
 tested claim @game.progress == @journal.progress
+
+// The election stands still for as long as there's a visit.
+pub var visit: Visit? = none
+pub live on_show = @visit?.game else @game
 
 // A journey from before there was an album opens the stages behind it.
 pub live album = collection.album.at(@game.progress.stage)
@@ -67,7 +73,7 @@ fn catch_up() {
 fn resume() {
   @in_memory = @journal
   @game = Game(@journal.progress)
-  relax()
+  if @visit is none { relax() }
 }
 
 // Such a journey's stages are saved even if it isn't played. That waits a little, so as not to
@@ -90,6 +96,24 @@ pub fn close_album() {
   // The album has shown any report of damage, so that can go.
   collection.save(@game.progress.stage)
   collection.dismiss_report()
+}
+
+pub action begin_visit(stage: Stage) {
+  restart if running
+
+  @visit = Visit.begin(stage, @album, @on_show) else return
+  close_album()
+
+  // Otherwise the focus would go back to the album's button, and Space would press it.
+  await next_draw()
+  Window.focus("mountains")
+}
+
+pub fn end_visit() {
+  @visit = none
+  relax()
+  read_again()
+  Window.focus("mountains")
 }
 
 pub action ask_to_start_again() {
@@ -115,6 +139,7 @@ fn start_again() {
   if @is_save_unreadable { _ = Storage.set(:unsent, save_key, none) }
   @saved.set(Journal())
   @in_memory = Journal()
+  @visit = none
   resume()
 }
 
@@ -125,15 +150,28 @@ pub fn hold_another_election() {
 }
 
 pub fn advance(seconds: F64) {
-  if @game.phase is :ready { return }
+  if @on_show.phase is :ready { return }
   @unspent_seconds += seconds * pace()
   while @unspent_seconds >= tick_seconds {
     @unspent_seconds -= tick_seconds
-    tick()
+    if @visit is none { tick_election() } else { tick_visit() }
   }
 }
 
-fn tick() {
+fn tick_visit() {
+  before = copy @on_show
+  edit visiting = @visit else return
+  won = visiting.tick()
+  cue = cue_on_visit(before, visiting)
+  if won is not none {
+    collection.save(@game.progress.stage, won: won)
+    sound.play(:flower)
+  }
+
+  if cue is some(heard) { sound.play(heard) }
+}
+
+fn tick_election() {
   before = copy @game
   won = @game.tick()
   if won is not none or @game.progress.stage != before.progress.stage {
@@ -150,8 +188,7 @@ fn save_progress() { save(:advance(@game.progress, Lot.draw())) }
 // The claims in app.stet trust this to change the save only by `Journal.enter`.
 fn save(entry: Entry) {
   known = copy @journal.progress
-  @earlier_save.read_again()
-  @saved.read_again()
+  read_again()
 
   // If this tab has only now caught up, the entry is out of date, and may be from another election.
   if @journal.progress != known { return }
@@ -159,17 +196,28 @@ fn save(entry: Entry) {
   if not @is_save_unreadable { @saved.change(it => it.enter(entry)) }
 }
 
+// A tab that was frozen may not have heard of another's save.
+fn read_again() {
+  @earlier_save.read_again()
+  @saved.read_again()
+}
+
 // Flights are slowed a little so that they can be enjoyed, and a swing can't be hurried.
 fn pace() -> F64 {
-  if @game.phase is :flying(_) { return 0.8 }
-  if @is_hurrying and @game.release() is none { 3.0 } else { 1.0 }
+  if @on_show.phase is :flying(_) { return 0.8 }
+  if @is_hurrying and @on_show.release() is none { 3.0 } else { 1.0 }
 }
 
 fn throw() {
   chosen = @aim else return
-  @game.throw(chosen)
-  @last_aim = chosen
-  save(:throw)
+  if edit @visit is some(visiting) {
+    visiting.throw(chosen)
+  } else {
+    @game.throw(chosen)
+    @last_aim = chosen
+    save(:throw)
+  }
+
   relax()
 }
 
@@ -189,12 +237,12 @@ task relax_on_leaving {
 }
 
 fn let_go_or_hurry() {
-  if @game.release() is none { @is_hurrying = true } else { @game.let_go() }
+  if @on_show.release() is none { @is_hurrying = true } else { @game.let_go() }
 }
 
 pub fn press(event: PointerEvent) {
   if event.button != 0 or @drag is not none { return }
-  if not @game.can_throw() { return let_go_or_hurry() }
+  if not @on_show.can_throw() { return let_go_or_hurry() }
   @drag = Drag { pointer: event.id, origin: Vector(event.x, event.y) }
   @aim = none
 }
@@ -239,15 +287,20 @@ pub fn key_up(event: KeyEvent) {
   if event.key == " " { @is_hurrying = false }
 }
 
+// Space belongs to a button that has the focus, and not to the game.
+pub fn keep_space(event: KeyEvent) {
+  if event.key == " " { event.stop_propagation() }
+}
+
 fn press_space() {
   Speaker.wake()
-  if not @game.can_throw() { return let_go_or_hurry() }
+  if not @on_show.can_throw() { return let_go_or_hurry() }
   if @aim is none { nudge(0, 0) } else { throw() }
 }
 
 fn nudge(degrees: Int, strength: Int) {
-  if not @game.can_throw() { return }
-  from = @aim else @last_aim
+  if not @on_show.can_throw() { return }
+  from = @aim else @visit?.last_aim else @last_aim
   @aim = Aim(from.degrees + degrees, from.strength + strength)
 
   // If a button kept the focus, Space would press it.

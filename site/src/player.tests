@@ -93,3 +93,26 @@ pub fn open_old_save(album: Str? = none) -> BrowserTab {
   tab.reload()
   tab
 }
+
+pub fn visit(tab: BrowserTab, stage: Stage) {
+  tab.click("Album")
+  tab.click("Visit {stage.title}")
+}
+
+// How many stages the album offers to visit.
+pub fn open_stages(tab: BrowserTab) -> Int {
+  tab.click("Album")
+  stages =
+    Stage.all.count(stage => tab.count(css("[aria-label='Visit {stage.title}']:enabled")) == 1)
+  expect tab.count(css(".album li:nth-child(-n+{stages}) button")) == stages
+  tab.press("escape")
+  stages
+}
+
+// Waits for a visit's flight to end and the pair to come back, and gives what was said of it.
+pub fn verdict(tab: BrowserTab) -> Text {
+  expect becomes_true(12s, () => says(tab, "Back to the ledge"))
+  said = text_of(tab, ".directions p").replace(" Back to the ledge.", "")
+  expect becomes_true(5s, () => not says(tab, "Back to the ledge"))
+  said
+}

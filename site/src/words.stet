@@ -1,6 +1,9 @@
 // What the packet says at each moment.
+import ./rules/album { Album }
 import ./rules/game { Game }
 import ./rules/route { Stage, mule_kg }
+import ./rules/visit { Ending, Visit }
+import ./rules/wildflower { Wildflower }
 
 table advice_for(stage: Stage) -> Str {
   :apricot_terrace => "Drag back from anywhere, and let go to fling the box up to the brass ring."
@@ -60,6 +63,38 @@ fn while_dangling(game: Game) -> Str {
   if game.course().far_ledge is none { return "Everyone here has voted." }
   if game.misses > 0 { return "Press to let go while the dots are gold." }
   "Everyone here has voted. Press to let go as the mule swings up toward the far ledge."
+}
+
+pub fn directions_on_visit(visit: Visit, album: Album) -> Text {
+  if visit.game.phase is :flying(_) { return "Away it goes." }
+  if visit.game.phase is :rebounding(_) and visit.ending is some(ending) {
+    return "{verdict(ending)} Back to the ledge."
+  }
+
+  advice = advice_on_visit(visit.game, album)
+  if visit.hint() is some(hint) { return "{advice} Follow the gold dots: {hint.label()}." }
+  hint = visit.flower_hint(album) else return advice
+  "{advice} Follow the violet dots: {hint.label()}."
+}
+
+fn advice_on_visit(game: Game, album: Album) -> Text {
+  flower =
+    Wildflower.at(game.progress.stage) else return "No flower grows here, but it’s a fine flight."
+  if album.has(flower) {
+    return "The {flower.title} is in your album. Throw for the joy of it."
+  }
+
+  goal = if game.course().ring is none { "land on the far ledge" } else { "catch the ring" }
+  "Touch the {flower.title} with box or mule, and {goal}."
+}
+
+fn verdict(ending: Ending) -> Text {
+  if ending.won is some(flower) { return "The {flower.title} is yours." }
+  match ending.outcome {
+    :caught => "A good catch."
+    :landed => "A good landing."
+    :missed => "A miss."
+  }
 }
 
 pub fn who_swings_whom(box_kg: Int) -> Str {

@@ -1,5 +1,6 @@
 import ./rules/aim { Aim }
 import ./rules/progress { Progress }
+import ./rules/visit { visit_to }
 
 test "a miss is put down to the village just when one of the pair got to the far ledge" {
   set_time_limit(120s)
@@ -44,4 +45,19 @@ test "a village that was skipped isn't blamed for a missed swing after it has vo
   }
 
   expect game.misses == 2
+}
+
+test "nothing that's said on a visit is about voting or waiting, or names gold dots before the last" {
+  stage = Stage.all[each(0..Int(Stage.hall))]
+  var visit = visit_to(stage)
+  sure = visit.game.course().sure_aim else panic("the stage has no throw")
+  for aim in [Aim(40, 100), Aim(25, 100), Aim(120, 30), sure, sure] {
+    visit.throw(aim)
+    while not visit.game.can_throw() {
+      visit.tick()
+      said = directions_on_visit(visit, Album())
+      expect not ["vot", "wait", "poll", "ballot"].any(word => said.contains(word))
+      expect said.contains("gold dots") == (stage == :descent and visit.game.can_throw())
+    }
+  }
 }
