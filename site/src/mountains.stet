@@ -46,7 +46,7 @@ fn animate(canvas: HTMLCanvasElement) {
     // For someone who has asked for less motion, nothing moves except the game itself.
     is_still = Window.matches_media("(prefers-reduced-motion: reduce)")
     time = if is_still { 0.0 } else { now / 1000.0 }
-    picture.draw(pen, play.on_show, play.aim, play.album, camera, time)
+    picture.draw(pen, play.on_show, play.visit, play.aim, play.album, camera, time)
   }
 }
 

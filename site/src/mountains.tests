@@ -1,7 +1,7 @@
 import test_tabs { BrowserTab, becomes_true, css, wait }
 import ./art/spyglass { Spyglass }
 import ./art/voters { figures_at }
-import ./player { canvas_size, fling, open_game, pull_back, says }
+import ./player { canvas_size, fling, open_game, pull_back, says, verdict, visit }
 import ./polls { thrown }
 import ./rules/aim { Aim }
 import ./rules/flight { Flight }
@@ -18,6 +18,8 @@ const robe_maroon = "7d2436"
 const door_black = "262a35"
 const dot_red = "b8283e"
 const dot_gold = "e2a930"
+const dot_violet = "7a35c4"
+const crate_buff = "dcb074"
 const unwon_blue = "22304a"
 const won_cream = "f4e8c9"
 
@@ -149,4 +151,24 @@ test "a flower that has been won grows back, marked" {
   tab.reload()
   wait(500ms)
   expect color_at(tab, :apricot_terrace, beside_sprig(:musk_rose)) == won_cream
+}
+
+test "a visit has a crate for a box, no gold dots, and violet ones after four throws" {
+  set_time_limit(3m)
+  tab = open_game(stage: :gorge)
+  tab.resize(1600, 1000)
+  visit(tab, :brook)
+  wait(500ms)
+  side_of_box = Game(Progress(:brook)).pose().box.position + Vector(-21.5, 0.0)
+  expect color_at(tab, :brook, side_of_box) == crate_buff
+
+  tab.resize(1000, 640)
+  (sure, listed) = (box_after(20, :brook, Aim(38, 92)), box_after(20, :brook, Aim(58, 100)))
+  for throws in 1..=4 {
+    fling(tab, 10, 30)
+    expect verdict(tab) == "A miss."
+    wait(1500ms)
+    expect color_at(tab, :brook, sure) != dot_gold
+    expect (color_at(tab, :brook, listed) == dot_violet) == (throws == 4)
+  }
 }

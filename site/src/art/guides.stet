@@ -11,14 +11,23 @@ import ./ink { Pen }
 const preview_ticks = 66
 const hint_ticks = 200
 
-pub fn draw(pen: Pen, game: Game, aim: Aim?, seconds: F64) {
+const violet = "#7a35c4"
+
+// The throws that are offered, to pass the stage and to win its flower.
+pub data Hints { passage: Aim?, flower: Aim? = none }
+
+pub fn draw(pen: Pen, game: Game, aim: Aim?, hints: Hints, seconds: F64) {
   draw_targets(pen, game, seconds)
   if game.can_throw() and game.progress.ballots == 0 and aim is none {
     ink.placed(pen, game.pose().box.position, () => draw_invitation(pen, seconds))
   }
 
-  if game.hint() is some(hint) {
+  if hints.passage is some(hint) {
     draw_trail(pen, Flight(game.progress, hint), hint_ticks, ink.gold, pair => pair.box)
+  }
+
+  if hints.flower is some(hint) {
+    draw_trail(pen, Flight(game.progress, hint), hint_ticks, violet, pair => pair.box)
   }
 
   if aim is some(chosen) {

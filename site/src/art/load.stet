@@ -1,4 +1,4 @@
-// The ballot box, and the rope that ties it to the mule.
+// The ballot box or the practice box, and the rope that ties it to the mule.
 import browser
 import ../rules/land { ground_at }
 import ../rules/pair { Body, Pair, saddle }
@@ -7,6 +7,7 @@ import ./ink { Pen }
 import ./mule
 
 const enamel = "#1f6f6b"
+const deal = "#dcb074"
 const hemp = "#e8c678"
 
 // The box swells as it fills, upward from the base that rests on the saddle.
@@ -21,11 +22,13 @@ pub fn on_box(box: Body, ballots: Int, point: Vector) -> Vector {
   box.position + (box_base + point * box_size(ballots)).turned(box.turn)
 }
 
-pub fn draw_pair(pen: Pen, pair: Pair, ballots: Int, seconds: F64) {
+pub fn draw_pair(pen: Pen, pair: Pair, ballots: Int, seconds: F64, is_practice: Bool = false) {
   mule.draw(pen, pair.mule, pair.is_mule_aloft(), seconds)
   draw_rope(pen, pair)
   ink.placed(pen, pair.box.position, () => {
-    ink.placed(pen, box_base, () => draw_box(pen, ballots), size: box_size(ballots))
+    ink.placed(pen, box_base, () => {
+      if is_practice { draw_crate(pen) } else { draw_box(pen, ballots) }
+    }, size: box_size(ballots))
   }, turn: pair.box.turn)
 }
 
@@ -71,4 +74,15 @@ fn draw_box(pen: Pen, ballots: Int) {
   // The lid is tied down with tape and sealed with wax.
   ink.line(pen, "M18 -42V-26", 2.6, color: ink.paper)
   ink.solid(pen, ink.circle(Vector(18.0, -31.0), 4.2), ink.crimson, width: 0.8)
+}
+
+// The practice box is an open crate of stones, with no slot, count or seal.
+fn draw_crate(pen: Pen) {
+  for (x, y, radius) in [(-12.0, -35.0, 8.0), (12.0, -35.0, 8.0), (0.0, -39.0, 9.5)] {
+    ink.solid(pen, ink.circle(Vector(x, y), radius), "#a9adb3")
+  }
+
+  ink.shape(pen, "M-24 -34H24V0H-24Z", deal, width: 1.6)
+  ink.line(pen, "M-24 -23H24M-24 -11H24", 0.7)
+  ink.rod(pen, Path2D("M-16 -3L16 -31M-16 -31L16 -3"), 3.0, ink.timber)
 }

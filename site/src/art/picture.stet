@@ -6,11 +6,12 @@ import ../rules/album { Album }
 import ../rules/game { Game }
 import ../rules/pair { Pair }
 import ../rules/vector { Vector }
+import ../rules/visit { Visit }
 import ./backdrop { Backdrop }
 import ./blooms
 import ./border
 import ./flowers { Trusses }
-import ./guides
+import ./guides { Hints }
 import ./ink { Pen }
 import ./load
 import ./petals
@@ -31,10 +32,12 @@ pub fn Picture.new(pixels: Vector) -> Picture {
   }
 }
 
+// On a visit, `game` is the visit's own.
 pub fn Picture.draw(
   edit self,
   pen: Pen,
   game: Game,
+  visit: Visit?,
   aim: Aim?,
   album: Album,
   camera: Camera,
@@ -46,13 +49,24 @@ pub fn Picture.draw(
   if Spyglass.during(game, camera, @pixels) is some(lens) { lens.draw(pen) }
   ink.placed(pen, camera.to_screen(Vector {}, @pixels), () => {
     blooms.draw(pen, game, album)
-    guides.draw(pen, game, aim, seconds)
-    load.draw_pair(pen, pose_of(game, aim), game.progress.ballots, seconds)
-    voters.draw(pen, game, camera.shown(@pixels))
+    guides.draw(pen, game, aim, hints_for(game, visit, album), seconds)
+    load.draw_pair(
+      pen,
+      pose_of(game, aim),
+      game.progress.ballots,
+      seconds,
+      is_practice: visit is not none,
+    )
+    voters.draw(pen, game, camera.shown(@pixels), is_visit: visit is not none)
     petals.draw(pen, game, camera.shown(@pixels), seconds)
   }, size: camera.scale(@pixels))
 
   pen.draw_image(@border.canvas, 0, 0)
+}
+
+fn hints_for(game: Game, visit: Visit?, album: Album) -> Hints {
+  visiting = visit else return Hints { passage: game.hint() }
+  Hints { passage: visiting.hint(), flower: visiting.flower_hint(album) }
 }
 
 // While the box is pulled back, its rope has no slack.

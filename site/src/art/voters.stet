@@ -23,11 +23,12 @@ pub data Ballot { position: Vector, turn: F64, height: F64 }
 // Where a voter is at this moment, and the ballot that they have yet to cast.
 pub data Figure { feet: Vector, posture: Posture, is_leaving: Bool = false, ballot: Ballot? = none }
 
-pub fn draw(pen: Pen, game: Game, shown: Area) {
+pub fn draw(pen: Pen, game: Game, shown: Area, is_visit: Bool = false) {
   for stage in Stage.all {
     ring = course_of(stage).ring else continue
     if ring.x > shown.right or ring.x + 500.0 < shown.left { continue }
-    for i, figure in figures_at(stage, game) {
+    figures = if is_visit { onlookers_at(stage, ring) } else { figures_at(stage, game) }
+    for i, figure in figures {
       if figure.ballot is some(ballot) { draw_ballot(pen, ballot) }
       ink.placed(pen, figure.feet, () => {
         if figure.is_leaving { pen.scale(-1, 1) }
@@ -61,6 +62,14 @@ pub fn figures_at(stage: Stage, game: Game) -> List<Figure> {
       done(head_of_line, turn, stage.voters - i)
     }
   })
+}
+
+// On a visit there's no poll, so the villagers greet the pair as they do once they've voted.
+fn onlookers_at(stage: Stage, ring: Vector) -> List<Figure> {
+  List.filled_by(
+    stage.voters,
+    i => done(voting_place(stage, ring), F64.infinity(), stage.voters - i),
+  )
 }
 
 // `turn` goes from 0 to 1 as this voter steps up and votes. It's negative further back in the line.

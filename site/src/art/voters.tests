@@ -1,5 +1,6 @@
 import ../rules/aim { Aim }
 import ../polls { polls_at, thrown, villages, watch_poll }
+import ../rules/progress { Progress }
 import ./load
 
 // These enclose the drawings in mule.stet, load.stet and person.stet.
@@ -77,4 +78,11 @@ test "each ballot goes from its voter's hand to the slot, and is counted only on
       ticks_in_slot = 0
     }
   }
+}
+
+test "on a visit the villagers stand as they do after their poll, with no ballots" {
+  village = each(villages)
+  onlookers = onlookers_at(village, course_of(village).ring else panic("the village has no ring"))
+  expect onlookers == figures_at(village, Game(Progress(:hall)))
+  expect onlookers.size == village.voters and onlookers.all(figure => figure.ballot is none)
 }
