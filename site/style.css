@@ -189,8 +189,12 @@ dialog {
   font-weight: 700;
 }
 
-.score {
+.record {
   font-style: italic;
+}
+
+.picked {
+  white-space: nowrap;
 }
 
 /* In a wide picture, the result goes to the left of where camera.stet puts the mule. In any other,
@@ -219,8 +223,8 @@ dialog {
   .declaration button { min-height: 1.9rem; padding-block: 0; }
 }
 
-@container (width < 38rem) and (height < 17rem) {
-  .declaration :is(h3, p:not(.score)) { display: none; }
+@container (width < 38rem) and (height < 19rem) {
+  .declaration :is(h3, p:not(.record)) { display: none; }
 }
 
 .packet > footer {
@@ -451,11 +455,25 @@ canvas.mount {
   .packet:not(:has(:focus-visible)) .directions small { display: none; }
 }
 
-@media (width < 700px) {
-  .packet > header { grid-template-columns: auto 1fr; gap: 0 6px; padding-inline: 10px; }
-  .packet > footer { grid-template-columns: 1fr 1fr; }
+@media (width < 760px) {
+  .packet > header { gap: 0 6px; padding-inline: 10px; }
   .throws, .buttons button { font-size: 0.8rem; }
   .buttons button { padding-inline: 5px; }
+}
+
+/* A narrow window stacks the title and the label, unless it's a phone on its side, which has no
+   height to spare. */
+@media (width < 640px), ((width < 700px) and (height >= 500px)) {
+  .packet > header { grid-template-columns: auto 1fr; }
+  .packet > footer { grid-template-columns: 1fr 1fr; }
   h1 { grid-area: 1 / 1 / 2 / 3; text-align: center; }
   .directions { grid-area: 1 / 1 / 2 / 3; border-inline: 0; border-bottom: 1px solid var(--black); }
+}
+
+@media (640px <= width < 760px) and (height < 500px) {
+  .packet > footer { grid-template-columns: 9.5rem 1fr 9.5rem; }
+  footer section { padding-inline: 4px; }
+  .packet h3 { font-size: 0.58rem; letter-spacing: 0; }
+  .balance svg { width: 9rem; }
+  .directions p { font-size: 0.86rem; }
 }

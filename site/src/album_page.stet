@@ -9,6 +9,9 @@ import ./rules/route { Stage }
 import ./rules/vector { Vector }
 import ./rules/wildflower { Wildflower }
 
+// In the page's pixels, as style.css has it.
+const widest_mount = 80.0
+
 pub const damage_report = "The saved album can’t be read, and has been begun afresh."
 
 live is_waiting = play.on_show.phase is :ready
@@ -21,7 +24,7 @@ pub view AlbumPage() {
     on.close={play.close_album()}
   >
     <header>
-      <h2>"Mountain flowers"</h2>
+      <h2>"The album"</h2>
       <p class="count" role="status">{play.album.label()}</p>
       <button on.click={play.close_album()}>"Close"</button>
     </header>
@@ -75,7 +78,7 @@ view Mount(stage: Stage) {
 
 // Paints a flower flat on its mount, with a strip of paper over the stalk.
 fn press(canvas: HTMLCanvasElement, flower: Wildflower) {
-  pixels = 240.0
+  pixels = (widest_mount * window.device_pixel_ratio).round()
   canvas.width = pixels
   canvas.height = pixels
   pen = canvas.get_context("2d") else return

@@ -24,8 +24,12 @@ pub view Declaration() {
       }
     </dl>
     <p>"It could have been anyone’s, and nobody will ever know whose."</p>
-    <p class="score">
-      "Delivered in {play.journal.throws.with_noun("throw", "throws")}. It can be done in {fewest_throws}."
+    <p class="record">
+      <span class="score">
+        "Delivered in {play.journal.throws.with_noun("throw", "throws")}. It can be done in {fewest_throws}."
+      </span>
+      " "
+      <b class="picked">{play.album.label()}</b>
     </p>
     <button class="primary" on.click={play.hold_another_election()}>"Hold another election"</button>
   </section>

@@ -16,7 +16,7 @@ fn mule_in(tab: BrowserTab) -> BoundingBox {
   BoundingBox { x: canvas.x + corner.x, y: canvas.y + corner.y, width: extent.x, height: extent.y }
 }
 
-fn is_within(inner: BoundingBox, outer: BoundingBox) -> Bool {
+pub fn is_within(inner: BoundingBox, outer: BoundingBox) -> Bool {
   outer.x <= inner.x <= outer.x + outer.width - inner.width
     and outer.y <= inner.y <= outer.y + outer.height - inner.height
 }
@@ -28,12 +28,12 @@ fn expect_all_in_view(tab: BrowserTab, width: Int, height: Int) {
   expect is_within(notice, window) and is_within(mule, window)
   expect not notice.overlaps(mule)
 
-  parts = tab.bounding_boxes(css(".declaration :is(h2, dt, dd, .score, button)"))
-  expect parts.size == 7
+  parts = tab.bounding_boxes(css(".declaration :is(h2, dt, dd, .score, .picked, button)"))
+  expect parts.size == 8
   for part in parts { expect is_within(part, notice) }
 }
 
-test "the totals, the throws, the button and the mule all show on a phone that's on its side" {
+test "the totals, the throws, the flowers, the button and the mule all show on a phone that's on its side" {
   expect_all_in_view(open_game(stage: :hall), 800, 360)
 }
 

@@ -1,5 +1,6 @@
-import test_tabs { becomes_true, css, wait }
-import ./player { fling, open_game, says, text_of }
+import test_tabs { BoundingBox, BrowserTab, becomes_true, css, wait }
+import ./declaration { is_within }
+import ./player { fling, open_game, save_at, says, text_of, verdict, visit }
 import ./rules/route { Stage }
 
 with test_tabs
@@ -44,9 +45,55 @@ test "the packet fits a phone" {
   expect not tab.overflows_horizontally(css("html")) and footer.y + footer.height <= F64(height)
 }
 
+fn expect_everything_in_view(tab: BrowserTab) {
+  for (width, height) in [(390, 800), (800, 360), (667, 375)] {
+    tab.resize(width, height)
+    window = BoundingBox { x: 0.0, y: 0.0, width: F64(width), height: F64(height) }
+    expect not tab.overflows_horizontally(css("html"))
+    for frame in [".packet > header", ".packet > footer", ".directions", ".way-back, .contents"] {
+      outer = tab.bounding_box(css(frame))
+      parts = tab.bounding_boxes(css(":is({frame}) :is(h1, h2, h3, p, small, button, svg)"))
+      expect is_within(outer, window) and not parts.is_empty()
+      for i, part in parts {
+        expect is_within(part, outer) and not parts[..i].any(other => other.overlaps(part))
+      }
+    }
+
+    tab.click("Album")
+    expect is_within(tab.bounding_box(css(".album")), window)
+    expect not tab.overflows_horizontally(css(".album"))
+    tab.click("Close")
+  }
+
+  tab.resize(1000, 640)
+}
+
+test "the whole page fits a phone either way up, with its longest directions and on a visit" {
+  set_time_limit(5m)
+  tab = open_game(stage: :needle)
+  visit(tab, :stair)
+  for _ in 0..4 {
+    fling(tab, 10, 50)
+    expect verdict(tab) == "A miss."
+  }
+
+  expect says(tab, "violet dots")
+  expect_everything_in_view(tab)
+
+  tab.click("Back to the election")
+  save_at(tab, :stair)
+  for _ in 0..2 {
+    fling(tab, 10, 50)
+    expect becomes_true(10s, () => says(tab, "The box now outweighs"))
+  }
+
+  expect says(tab, "gold dots")
+  expect_everything_in_view(tab)
+}
+
 test "someone who has only a keyboard is told the keys, in a window of any size" {
   tab = open_game()
-  (width, height) = each((900, 700), (360, 700), (780, 360), (1280, 450), (1280, 800))
+  (width, height) = each((900, 700), (360, 700), (780, 360), (667, 375), (1280, 450), (1280, 800))
   tab.resize(width, height)
   tab.press("tab")
   expect text_of(tab, ".directions small").starts_with("Keys: ↑ ↓ aim")
