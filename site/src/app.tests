@@ -1,7 +1,11 @@
-import test_tabs { becomes_true, css, open_tab, wait }
-import ./player { fling, open_game, says, swing_across, text_of }
+import test_tabs { BrowserTab, becomes_true, css, open_tab, wait }
+import ./player {
+  fling, in_album, open_game, open_stages, says, swing_across, text_of, verdict, visit,
+}
+import ./rules/aim { Aim }
 import ./rules/land { course_of }
 import ./rules/route { Stage }
+import ./rules/wildflower { Wildflower, bloom_of }
 
 with test_tabs
 
@@ -29,10 +33,54 @@ test "a whole election, from the first throw to the count and round again" {
   expect tab.texts(css("dd")).sorted() == ["24", "25"] and text_of(tab, ".winner dd") == "25"
   expect text_of(tab, ".score") == "Delivered in 15 throws. It can be done in 15."
 
-  declared = text_of(tab, ".declaration")
+  expect text_of(tab, ".picked") == "1 of 14 flowers" and open_stages(tab) == 15
+
+  (declared, saved) = (text_of(tab, ".declaration"), tab.stored(:unsent, "journal"))
+  visit(tab, :descent)
+  expect text_of(tab, ".balance text") == "Mule 160 kg | Box 304 kg"
+  fling(tab, 28, 100)
+  expect verdict(tab) == "A good landing." and tab.count(css(".declaration")) == 0
+  expect text_of(tab, "footer h2") == "The Long Way Down" and says(tab, "gold dots: 28° at 100%.")
+  tab.click("Back to the election")
+  expect text_of(tab, ".declaration") == declared and tab.stored(:unsent, "journal") == saved
+
   tab.reload()
   expect text_of(tab, ".declaration") == declared
 
   tab.press_in("Hold another election", "space")
   expect tab.is_visible("0 of 49 ballots, sealed") and tab.count(css(".declaration")) == 0
+}
+
+// On a visit, the keys start from the election's last throw, which is 45° at 80% after a reload.
+fn throw_by_keys(tab: BrowserTab, aim: Aim) {
+  tab.press("space")
+  for _ in 0..(aim.degrees - 45).abs() {
+    tab.press(if aim.degrees > 45 { "up" } else { "down" })
+  }
+
+  for _ in 0..(aim.strength - 80).abs() / 2 {
+    tab.press(if aim.strength > 80 { "right" } else { "left" })
+  }
+
+  expect text_of(tab, ".aim") == aim.label()
+  tab.press("space")
+}
+
+test "the missing flowers are won on visits by the keys, and outlast another election" {
+  set_time_limit(10m)
+  tab = open_game(stage: :hall)
+  tab.store(:unsent, "album", `{"flowers":["musk_rose"],"reached":"hall"}`)
+  for flower in Wildflower.all[1..] {
+    visit(tab, flower.stage)
+    throw_by_keys(tab, bloom_of(flower).aim)
+    expect verdict(tab) == "The {flower.title} is yours."
+  }
+
+  tab.click("Back to the election")
+  expect text_of(tab, ".throws, .picked") == "0 throws | 14 of 14 flowers"
+  tab.click("Hold another election")
+  tab.reload()
+  expect text_of(tab, ".throws, .contents h3") == "0 throws | 0 of 49 ballots, sealed"
+  expect in_album(tab, ".count, .flourish") == "14 of 14 flowers | ❦ Every flower of the district ❦"
+  expect open_stages(tab) == 15
 }

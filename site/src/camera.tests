@@ -5,6 +5,7 @@ import ./rules/game { after_a_missed_swing }
 import ./rules/pair { mule_radius }
 import ./rules/progress { Progress }
 import ./rules/route { Stage }
+import ./rules/visit { visit_to }
 
 // The canvas in windows of 1366 by 768, 390 by 800, 800 by 360 and 900 by 800.
 const laptop = Vector(1334.0, 571.0)
@@ -152,6 +153,22 @@ test "the mule stays in sight over a village's gorge, before and after its poll"
   for degrees in 0..=180 by 5 {
     for strength in 20..=100 by 20 {
       expect is_mule_kept_in_sight(game, Aim(degrees, strength), screen: screen)
+    }
+  }
+}
+
+test "the mule stays in sight on a visit, there and back" {
+  set_time_limit(120s)
+  var visit = visit_to(Stage.all[each(0..Int(Stage.hall))])
+  screen = each(phone, laptop)
+  course = visit.game.course()
+  var camera = Camera(visit.game, screen)
+  for aim in [course.sure_aim, course.bloom?.aim] {
+    visit.throw(aim else continue)
+    while not visit.game.can_throw() {
+      visit.tick()
+      camera.follow(visit.game, screen, 1.0 / 120.0)
+      expect is_shown(visit.game.pose().mule.position, camera, screen)
     }
   }
 }

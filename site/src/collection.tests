@@ -1,5 +1,5 @@
 import test_tabs { BrowserTab, TabStorageArea, becomes_true, css, wait }
-import ./player { fling, in_album, old_save, open_game, open_old_save, says, text_of }
+import ./player { fling, in_album, old_save, open_game, open_old_save, open_stages, says, text_of }
 
 with test_tabs
 
@@ -98,7 +98,7 @@ test "an album that's cut short is reported and begun afresh, and costs no ballo
 
   // The report stays until the player has seen it in the album.
   expect in_album(tab, ".count, .damage").starts_with("0 of 14 flowers | The saved album can’t")
-  expect tab.count(css(".unreadable")) == 0
+  expect tab.count(css(".unreadable")) == 0 and open_stages(tab) == 7
   expect stored_album(tab) == `{"flowers":[],"reached":"stair"}`
 }
 
