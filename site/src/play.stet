@@ -5,12 +5,11 @@ import ./collection
 import ./cues { cue_between, cue_on_visit }
 import ./lot { Lot }
 import ./rules/aim { Aim }
-import ./rules/game { Game }
 import ./rules/journal { Entry, Journal }
+import ./rules/outing { Outing }
 import ./rules/pair { tick_seconds }
 import ./rules/route { Stage }
 import ./rules/vector { Vector }
-import ./rules/visit { Visit }
 import ./sound { Speaker }
 
 const save_key = "journal"
@@ -44,14 +43,14 @@ pub live is_save_unreadable =
   @saved.is_unreadable or (@saved.found is none and @earlier_save.is_unreadable)
 
 pub live journal = if @is_save_unreadable { @in_memory } else { @saved.value }
-pub var game = Game(@journal.progress)
+
+var outing = Outing(@journal.progress)
+pub live game = @outing.election
+pub live visit = @outing.visit
+pub live on_show = @outing.on_show()
 
 // The election that's played is always the one that's kept.
 tested claim @game.progress == @journal.progress
-
-// The election stands still for as long as there's a visit.
-pub var visit: Visit? = none
-pub live on_show = @visit?.game else @game
 
 // A journey from before there was an album opens the stages behind it.
 pub live album = collection.album.at(@game.progress.stage)
@@ -72,7 +71,7 @@ fn catch_up() {
 
 fn resume() {
   @in_memory = @journal
-  @game = Game(@journal.progress)
+  @outing.take_up(@journal.progress)
   if @visit is none { relax() }
 }
 
@@ -101,7 +100,7 @@ pub fn close_album() {
 pub action begin_visit(stage: Stage) {
   restart if running
 
-  @visit = Visit.begin(stage, @album, @on_show) else return
+  if not @outing.begin_visit(stage, @album) { return }
   close_album()
 
   // Otherwise the focus would go back to the album's button, and Space would press it.
@@ -110,7 +109,7 @@ pub action begin_visit(stage: Stage) {
 }
 
 pub fn end_visit() {
-  @visit = none
+  @outing.end_visit()
   relax()
   read_again()
   Window.focus("mountains")
@@ -139,7 +138,7 @@ fn start_again() {
   if @is_save_unreadable { _ = Storage.set(:unsent, save_key, none) }
   @saved.set(Journal())
   @in_memory = Journal()
-  @visit = none
+  @outing.end_visit()
   resume()
 }
 
@@ -154,39 +153,30 @@ pub fn advance(seconds: F64) {
   @unspent_seconds += seconds * pace()
   while @unspent_seconds >= tick_seconds {
     @unspent_seconds -= tick_seconds
-    if @visit is none { tick_election() } else { tick_visit() }
+    tick()
   }
 }
 
-fn tick_visit() {
-  before = copy @on_show
-  edit visiting = @visit else return
-  won = visiting.tick()
-  cue = cue_on_visit(before, visiting)
-  if won is not none {
-    collection.save(@game.progress.stage, won: won)
-    sound.play(:flower)
-  }
-
-  if cue is some(heard) { sound.play(heard) }
-}
-
-fn tick_election() {
-  before = copy @game
-  won = @game.tick()
-  if won is not none or @game.progress.stage != before.progress.stage {
+fn tick() {
+  (before, known) = (copy @on_show, copy @game.progress)
+  won = @outing.tick()
+  if won is not none or @game.progress.stage != known.stage {
     collection.save(@game.progress.stage, won: won)
   }
 
-  if @game.progress != before.progress { save_progress() }
+  if @game.progress != known { save_progress() }
   if won is not none { sound.play(:flower) }
-  if cue_between(before, @game) is some(cue) { sound.play(cue) }
+  cue = if @visit is some(visit) { cue_on_visit(before, visit) } else { cue_between(before, @game) }
+  if cue is some(heard) { sound.play(heard) }
 }
 
 fn save_progress() { save(:advance(@game.progress, Lot.draw())) }
 
 // The claims in app.stet trust this to change the save only by `Journal.enter`.
 fn save(entry: Entry) {
+  // Nothing is entered during a visit, so it can't change the throws or the result.
+  if @visit is not none { return }
+
   known = copy @journal.progress
   read_again()
 
@@ -210,14 +200,9 @@ fn pace() -> F64 {
 
 fn throw() {
   chosen = @aim else return
-  if edit @visit is some(visiting) {
-    visiting.throw(chosen)
-  } else {
-    @game.throw(chosen)
-    @last_aim = chosen
-    save(:throw)
-  }
-
+  @outing.throw(chosen)
+  if @visit is none { @last_aim = chosen }
+  save(:throw)
   relax()
 }
 
@@ -237,7 +222,7 @@ task relax_on_leaving {
 }
 
 fn let_go_or_hurry() {
-  if @on_show.release() is none { @is_hurrying = true } else { @game.let_go() }
+  if @on_show.release() is none { @is_hurrying = true } else { @outing.let_go() }
 }
 
 pub fn press(event: PointerEvent) {

@@ -75,6 +75,9 @@ pub fn Flight.tick(edit self) -> Outcome? {
         and ((@pair.box.position - bloom.center).length() <= bloom.radius + box_radius
           or (@pair.mule.position - bloom.center).length() <= bloom.radius + mule_radius)))
 
+  // It weighs nothing and deflects nothing, so the pair move just as the bare rope moves them.
+  claim if old @ticks_left > 0 { identical(@pair, (old self).next_pair()) }
+
   if @ticks_left <= 0 { return :missed }
   @ticks_left -= 1
 
@@ -90,7 +93,7 @@ pub fn Flight.tick(edit self) -> Outcome? {
   none
 }
 
-// These three say what the next tick will do. They're for claims, which can't make a call that
+// These four say what the next tick will do. They're for claims, which can't make a call that
 // edits.
 pub fn Flight.next_outcome(self) -> Outcome? {
   var flight = copy self
@@ -101,6 +104,12 @@ pub fn Flight.next_moment(self) -> Flight {
   var flight = copy self
   _ = flight.tick()
   flight
+}
+
+pub fn Flight.next_pair(self) -> Pair {
+  var pair = copy @pair
+  _ = pair.tick(@box_kg)
+  pair
 }
 
 fn Flight.next_touches(self) -> Touches {
