@@ -194,6 +194,7 @@ dialog {
 }
 
 .picked {
+  display: block;
   white-space: nowrap;
 }
 
@@ -225,6 +226,8 @@ dialog {
 
 @container (width < 38rem) and (height < 19rem) {
   .declaration :is(h3, p:not(.record)) { display: none; }
+  .picked { display: inline; }
+  .picked::before { content: "· "; }
 }
 
 .packet > footer {
@@ -327,6 +330,7 @@ footer section {
   max-width: none;
   max-height: calc(100dvh - 16px);
   padding: 0 12px 12px;
+  scroll-padding-top: 3.5rem;
 }
 
 /* The count and the way out stay in sight as the album scrolls. */

@@ -14,7 +14,7 @@ pub view Mountains() {
     id="mountains"
     tabindex="0"
     role="application"
-    aria-label="A mule and a ballot box in the mountains. Aim with the arrow keys, and throw with Space."
+    aria-label="A mule and a {if play.visit is none { "ballot" } else { "practice" }} box in the mountains. Aim with the arrow keys, and throw with Space."
     on.pointerdown={play.press(event)}
     on.pointermove={play.pull(event)}
     on.pointerup={play.lift(event)}

@@ -121,7 +121,7 @@ pub action ask_to_start_again() {
   relax()
   if await dialog.confirm(
     "Start again?",
-    detail: "This election will be called off, and the mule will set out with an empty box.",
+    detail: "This election will be called off, and the mule will set out with an empty box. The album is kept.",
     accept: "Call a new election",
     decline: "Carry on",
     is_destructive: true,
