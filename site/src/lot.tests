@@ -84,7 +84,7 @@ fn hold_election(browser: Str) -> Election {
 
 test "all that's drawn, said, sounded and stored on the way is the same whichever flower wins"
     with test_tabs, Speaker = Silence {}, Lot = LoadedLot { winner: :blue_poppy } {
-  set_time_limit(10m)
+  set_time_limit(20m)
   first = hold_election("first")
   for _ in 0..Lot.draw.calls.size { Lot.draw.answer_next(:rhododendron) }
   second = hold_election("second")

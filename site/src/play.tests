@@ -146,6 +146,7 @@ test "nothing that's done in an election that's been called off counts in the ne
 }
 
 test "two tabs that play at once lose no ballot, and count none twice" {
+  set_time_limit(3m)
   tabs = [open_game(), open_game()]
   for tab in tabs { fling(tab, 40, 80) }
   wait(12s)
@@ -155,6 +156,7 @@ test "two tabs that play at once lose no ballot, and count none twice" {
 }
 
 test "a throw in another tab doesn't snatch the box from a village that's about to vote" {
+  set_time_limit(3m)
   (tab, other) = (open_game(), open_game())
   fling(tab, 40, 80)
   expect becomes_true(2s, () => says(tab, "The poll is open"))
@@ -377,5 +379,6 @@ test "leaving the tab in the middle of a pull puts the box back" {
 }
 
 test "random clicks, keys and reloads break nothing" {
+  set_time_limit(2m)
   open_game(stage: :swallows_eave).run_random_steps(30)
 }
