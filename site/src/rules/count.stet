@@ -1,5 +1,5 @@
-// The count. The district is choosing its flower, and it always comes down to a single vote. Only
-// totals are ever made, so no ballot can be traced to a voter or a village.
+// The count. The district is choosing its flower, and it always comes down to a single vote.
+// returns.stet shares these totals out among the villages.
 import json { Json }
 import ./progress { Progress }
 import ./route { electorate }
