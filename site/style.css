@@ -198,6 +198,17 @@ dialog {
   white-space: nowrap;
 }
 
+.choices {
+  display: flex;
+  flex-wrap: wrap;
+  gap: 4px;
+}
+
+.choices button {
+  flex: auto;
+  padding-inline: 0.4rem;
+}
+
 /* In a wide picture, the result goes to the left of where camera.stet puts the mule. In any other,
    it's above the mule. */
 @container (aspect-ratio >= 5 / 3) {
@@ -221,7 +232,7 @@ dialog {
   }
 
   .declaration dl div { font-size: 1rem; }
-  .declaration button { min-height: 1.9rem; padding-block: 0; }
+  .declaration button { min-height: 1.9rem; padding-block: 0; font-size: inherit; }
 }
 
 @container (width < 38rem) and (height < 19rem) {
@@ -325,7 +336,7 @@ footer section {
   border-color: var(--black);
 }
 
-.album {
+.album, .returns {
   width: min(56rem, 100vw - 16px);
   max-width: none;
   max-height: calc(100dvh - 16px);
@@ -333,8 +344,8 @@ footer section {
   scroll-padding-top: 3.5rem;
 }
 
-/* The count and the way out stay in sight as the album scrolls. */
-.album header {
+/* The way out, and the album's count, stay in sight as the rest scrolls. */
+:is(.album, .returns) header {
   position: sticky;
   top: 0;
   z-index: 1;
@@ -346,7 +357,7 @@ footer section {
   background: var(--paper);
 }
 
-.album p {
+:is(.album, .returns) p {
   margin: 0;
 }
 
@@ -356,7 +367,7 @@ footer section {
   white-space: nowrap;
 }
 
-.album .note {
+:is(.album, .returns) .note {
   margin-bottom: 6px;
   font-style: italic;
   text-align: center;
@@ -396,12 +407,12 @@ footer section {
   font-weight: 700;
 }
 
-.album button, .way-back button {
+.album button, .returns button, .way-back button {
   min-height: 2rem;
   padding-block: 0;
 }
 
-.album button {
+.album button, .returns button, .choices button:not(.primary) {
   background: var(--paper);
   border: 1px solid var(--black);
 }
@@ -443,6 +454,67 @@ canvas.mount {
   25% { rotate: -6deg; }
   75% { rotate: 6deg; }
 }
+
+.returns {
+  width: min(42rem, 100vw - 16px);
+}
+
+.returns header {
+  z-index: 5;
+  justify-content: space-between;
+}
+
+/* The sheet scrolls as a whole, and never sideways. */
+.returns .ledger {
+  margin: 0;
+  padding: 0;
+  overflow: visible;
+  font-size: clamp(0.7rem, 3.3vw, 1rem);
+  border: 1px solid var(--black);
+}
+
+.ledger table {
+  width: 100%;
+  margin: 0;
+  font-size: inherit;
+}
+
+.returns .ledger :is(th, td) {
+  min-width: 0;
+  height: auto;
+  padding: 0.5em clamp(2px, 1vw, 10px);
+  font-size: inherit;
+  line-height: 1.15;
+  white-space: normal;
+  vertical-align: middle;
+  background: #fdf9ec;
+  border-bottom: 1px dotted var(--black);
+  box-shadow: none;
+}
+
+.returns .ledger :is(th, td):last-child {
+  padding-inline-start: min(2.5vw, 2rem);
+}
+
+.returns .ledger th {
+  position: sticky;
+  top: 3rem;
+  color: var(--paper);
+  font-size: 0.9em;
+  font-weight: 700;
+  background: var(--green);
+}
+
+.returns .ledger tbody tr:last-child td {
+  font-weight: 700;
+  background: #ebdfbd;
+  border-top: 3px double var(--black);
+  border-bottom: 0;
+}
+
+.leader { font-style: italic; }
+.leader.rhododendron { color: var(--crimson); }
+.leader.blue_poppy { color: #24559c; }
 
 @media (width < 960px), (height < 500px) {
   .packet { padding: 4px; }

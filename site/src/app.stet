@@ -20,7 +20,8 @@ claim before play.start_again() { dialog.confirm returned true }
 claim never uses Storage.set except [play.start_again, play.save, collection.save, sound.toggle]
 
 // The lot is the only thing that's left to chance, so no voter is given a choice to reveal. Nothing
-// but the notice at the hall asks how it fell: not the picture, the label or the sound.
+// but the notice at the hall, which hands it to its returns, asks how it fell: not the picture, the
+// label or the sound.
 claim never uses Random except [FairLot.draw]
 claim never uses FairLot.draw except [play.save_progress]
 claim never uses Journal.declared_winner except [Declaration]
@@ -37,7 +38,8 @@ view Page() {
       if play.aim is some(aim) { <output class="aim">{aim.label()}</output> }
       <Reports/>
       if play.on_show.is_delivered() {
-        <div on.keydown={play.keep_space(event)}><Declaration/></div>
+        // A tab that was frozen can go straight from one election's result to the next's.
+        <div on.keydown={play.keep_space(event)}><Declaration key={play.journal}/></div>
       }
     </div>
     <Label/>

@@ -1,5 +1,6 @@
 // The notice that's posted at the hall when the count is done.
 import ./play
+import ./returns_sheet { ReturnsSheet }
 import ./rules/count { Flower }
 import ./rules/route { Stage }
 
@@ -7,6 +8,9 @@ import ./rules/route { Stage }
 const fewest_throws = Int(Stage.hall)
 
 pub view Declaration() {
+  // It goes with the notice, so the next election's returns begin shut.
+  var is_sheet_open = false
+
   winner = play.journal.declared_winner() else return
   votes = count.totals(play.game.progress) else return
 
@@ -31,6 +35,14 @@ pub view Declaration() {
       " "
       <b class="picked">{play.album.label()}</b>
     </p>
-    <button class="primary" on.click={play.hold_another_election()}>"Hold another election"</button>
+    <div class="choices">
+      <button on.click={@is_sheet_open = true}>"Returns"</button>
+      <button class="primary" on.click={play.hold_another_election()}>
+        "Hold another election"
+      </button>
+    </div>
   </section>
+  if @is_sheet_open {
+    <ReturnsSheet winner={winner} on.close={@is_sheet_open = false}/>
+  }
 }

@@ -29,11 +29,11 @@ fn expect_all_in_view(tab: BrowserTab, width: Int, height: Int) {
   expect not notice.overlaps(mule)
 
   parts = tab.bounding_boxes(css(".declaration :is(h2, dt, dd, .score, .picked, button)"))
-  expect parts.size == 8
+  expect parts.size == 9
   for part in parts { expect is_within(part, notice) }
 }
 
-test "the totals, the throws, the flowers, the button and the mule all show on a phone that's on its side" {
+test "the totals, the throws, the flowers, the buttons and the mule all show on a phone that's on its side" {
   expect_all_in_view(open_game(stage: :hall), 800, 360)
 }
 
