@@ -1,6 +1,6 @@
-import test_tabs { BoundingBox, BrowserTab, css, wait }
+import test_tabs { BoundingBox, BrowserTab, becomes_true, css, wait }
 import ./declaration { is_within }
-import ./player { open_game, text_of }
+import ./player { fling, open_game, save_at, text_of, verdict, visit }
 
 with test_tabs
 
@@ -84,4 +84,116 @@ test "the sheet fits a phone either way up, and is opened, read to its end and c
 
   tab.tap("Close")
   expect not is_open(tab)
+}
+
+// Opens the sheet for a moment.
+fn read_returns(tab: BrowserTab) -> List<Text> {
+  tab.click("Returns")
+  lines = lines_on(tab)
+  tab.click("Close")
+  lines
+}
+
+fn expect_blue_poppy_in_17(tab: BrowserTab) {
+  expect read_returns(tab) == blue_poppy_lines
+  expect text_of(tab, ".throws, .winner") == "17 throws | Blue Poppy 25"
+  expect tab.stored(:unsent, "journal") == hall_save(:blue_poppy)
+}
+
+test "the returns are the same after a reload, after a visit and in another tab" {
+  set_time_limit(3m)
+  tab = open_save(hall_save(:blue_poppy))
+  expect_blue_poppy_in_17(tab)
+  tab.reload()
+  expect_blue_poppy_in_17(tab)
+
+  visit(tab, :millstone)
+  expect not tab.is_visible("Returns")
+  fling(tab, 66, 90)
+  expect verdict(tab) == "A good catch." and not tab.is_visible("Returns")
+  tab.click("Back to the election")
+  expect tab.is_visible("Returns")
+  expect_blue_poppy_in_17(tab)
+  expect_blue_poppy_in_17(open_game())
+}
+
+test "reading the returns changes nothing that's shown or saved" {
+  set_time_limit(2m)
+  album = `{"flowers":["aster"],"reached":"hall"}`
+  tab = open_save(hall_save(:blue_poppy))
+  tab.store(:unsent, "album", album)
+  (shown, keys) = (text_of(tab, ".throws, .declaration"), tab.stored_keys(:unsent))
+  tab.click("Returns")
+  tab.click(css(".returns h2"))
+  for key in ["up", "right", "space", "space", "enter", "escape"] {
+    expect is_open(tab)
+    tab.press(key)
+  }
+
+  wait(5s)
+  expect not is_open(tab) and text_of(tab, ".throws, .declaration") == shown
+  expect tab.stored_keys(:unsent) == keys and tab.stored(:unsent, "album") == album
+  expect tab.stored(:unsent, "journal") == hall_save(:blue_poppy)
+}
+
+test "the button comes with the result, and the sheet is opened, scrolled and closed by the keys" {
+  set_time_limit(2m)
+  tab = open_save(`{"progress":{"stage":"descent","ballots":49},"throws":14}`)
+  fling(tab, 28, 100)
+  expect becomes_true(30s, () => {
+    has_result = tab.count(css(".declaration")) == 1
+    expect tab.is_visible("Returns") == has_result
+    has_result
+  })
+
+  expect text_of(tab, ".score").starts_with("Delivered in 15 throws.")
+
+  tab.resize(800, 360)
+  for _ in 0..6 {
+    if not tab.is_focused("Returns") { tab.press("tab") }
+  }
+
+  tab.press(each("enter", "space"))
+  expect lines_on(tab).last()
+    == "The district | 49 | {text_of(tab, "dd")} | {text_of(tab, ".winner dt")}"
+
+  (sheet, last_line) = (css(".returns"), css(".returns tbody tr:last-child"))
+  expect not is_within(tab.bounding_box(last_line), tab.bounding_box(sheet))
+  for _ in 0..8 { tab.press("down") }
+  expect becomes_true(10s, () => is_within(tab.bounding_box(last_line), tab.bounding_box(sheet)))
+
+  tab.press("escape")
+  expect not is_open(tab) and tab.is_focused("Returns")
+}
+
+test "another tab's new election closes the sheet, which stays shut when that reaches the hall" {
+  set_time_limit(3m)
+  (first, second) = (open_save(hall_save(:blue_poppy)), open_game())
+  first.click("Returns")
+  expect is_open(first) and not is_open(second)
+  if each(true, false) {
+    second.click("Hold another election")
+  } else {
+    second.click("Start again")
+    second.click("Call a new election")
+  }
+
+  expect becomes_true(1s, () => not is_open(first))
+  expect text_of(first, "footer h2, .contents h3") == "Apricot Terrace | 0 of 49 ballots, sealed"
+  first.press("up")
+  expect text_of(first, ".aim") == "46° at 80%"
+
+  second.close()
+  save_at(first, :descent)
+  fling(first, 28, 100)
+  expect becomes_true(30s, () => first.is_visible("Returns"))
+  expect not is_open(first) and read_returns(first).size == 8
+}
+
+test "the sheet closes in a tab that only hears of the next election once it's over" {
+  set_time_limit(2m)
+  tab = open_save(hall_save(:blue_poppy))
+  tab.click("Returns")
+  tab.store(:unsent, "journal", hall_save(:rhododendron))
+  expect not is_open(tab) and read_returns(tab) == rhododendron_lines
 }
