@@ -91,6 +91,19 @@ test "the whole page fits a phone either way up, with its longest directions and
   expect_everything_in_view(tab)
 }
 
+test "it fits with the longest directions that leave a flower to the mule, too" {
+  set_time_limit(5m)
+  tab = open_game(stage: :last_barley)
+  visit(tab, :needle)
+  for _ in 0..4 {
+    fling(tab, 80, 30)
+    expect verdict(tab) == "A miss."
+  }
+
+  expect says(tab, "The mule will pick the Himalayan Aster")
+  expect_everything_in_view(tab)
+}
+
 test "someone who has only a keyboard is told the keys, in a window of any size" {
   tab = open_game()
   (width, height) = each((900, 700), (360, 700), (780, 360), (667, 375), (1280, 450), (1280, 800))

@@ -55,6 +55,27 @@ test "a visit offers its flower's throw after four others, and leaves the electi
   expect text_of(tab, ".aim") == "11° at 50%"
 }
 
+test "the violet dots' directions leave the flower to the mule at Echo Gorge, but not at Millstone" {
+  set_time_limit(3m)
+  tab = open_old_save()
+  for (stage, advice, aim) in [
+    (Stage.gorge, "The mule will pick the Cobra Lily on the way to the far ledge.", "19° at 100%"),
+    (
+      Stage.millstone,
+      "Touch the Himalayan Balsam with box or mule, and catch the ring.",
+      "72° at 100%",
+    ),
+  ] {
+    visit(tab, stage)
+    for _ in 0..4 {
+      fling(tab, 80, 30)
+      expect verdict(tab) == "A miss."
+    }
+
+    expect text_of(tab, ".directions p") == "{advice} Follow the violet dots: {aim}."
+  }
+}
+
 test "a village over a gorge has no poll or swing on a visit, and isn't said to be waiting" {
   set_time_limit(2m)
   tab = open_old_save()

@@ -71,20 +71,27 @@ pub fn directions_on_visit(visit: Visit, album: Album) -> Text {
     return "{verdict(ending)} Back to the ledge."
   }
 
-  advice = advice_on_visit(visit.game, album)
+  advice = advice_on_visit(visit, album)
   if visit.hint() is some(hint) { return "{advice} Follow the gold dots: {hint.label()}." }
   hint = visit.flower_hint(album) else return advice
   "{advice} Follow the violet dots: {hint.label()}."
 }
 
-fn advice_on_visit(game: Game, album: Album) -> Text {
-  flower =
-    Wildflower.at(game.progress.stage) else return "No flower grows here, but it’s a fine flight."
+fn advice_on_visit(visit: Visit, album: Album) -> Text {
+  flower = Wildflower.at(visit.game.progress.stage)
+    else return "No flower grows here, but it’s a fine flight."
   if album.has(flower) {
     return "The {flower.title} is in your album. Throw for the joy of it."
   }
 
-  goal = if game.course().ring is none { "land on the far ledge" } else { "catch the ring" }
+  // The violet dots follow the box, so without this they'd seem to miss the flower.
+  course = visit.game.course()
+  if visit.flower_hint(album) is not none and course.bloom?.is_for_mule == true {
+    end = if course.ring is none { "far ledge" } else { "ring" }
+    return "The mule will pick the {flower.title} on the way to the {end}."
+  }
+
+  goal = if course.ring is none { "land on the far ledge" } else { "catch the ring" }
   "Touch the {flower.title} with box or mule, and {goal}."
 }
 

@@ -1,6 +1,6 @@
 import ./rules/aim { Aim }
 import ./rules/progress { Progress }
-import ./rules/visit { visit_to }
+import ./rules/visit { throw_and_return, visit_to }
 
 test "a miss is put down to the village just when one of the pair got to the far ledge" {
   set_time_limit(120s)
@@ -60,4 +60,20 @@ test "nothing that's said on a visit is about voting or waiting, or names gold d
       expect said.contains("gold dots") == (stage == :descent and visit.game.can_throw())
     }
   }
+}
+
+test "the mule is said to pick the flower at five stages, and only while the violet dots show" {
+  flower = each(Wildflower.all)
+  is_for_mule = flower.stage is :gorge | :swallows_eave | :saltgate | :needle | :icefall
+  var visit = visit_to(flower.stage), album = Album()
+  for _ in 0..4 {
+    expect not directions_on_visit(visit, album).contains("will pick")
+    throw_and_return(edit visit, Aim(80, 30))
+  }
+
+  said = directions_on_visit(visit, album)
+  expect said.contains("violet dots") and said.contains("The mule will pick") == is_for_mule
+
+  album.enter(flower.stage, flower)
+  expect not directions_on_visit(visit, album).contains("will pick")
 }

@@ -9,8 +9,8 @@ const ledge_margin = 130.0
 
 pub data Ledge { left: F64, right: F64, y: F64 }
 
-// A stage's flower, and a throw that wins it.
-pub data Bloom { center: Vector, radius: F64, aim: Aim }
+// A stage's flower, a throw that wins it, and whether that throw leaves it to the mule.
+pub data Bloom { center: Vector, radius: F64, aim: Aim, is_for_mule: Bool }
 
 pub data Course {
   stand: Vector,
@@ -52,6 +52,7 @@ fn lay_out() -> List<Course> {
       center: placed(stand, seen.center),
       radius: F64(seen.radius),
       aim: seen.aim,
+      is_for_mule: seen.is_for_mule,
     })
 
     sure_aim = survey.sure_aim

@@ -16,8 +16,9 @@ pub data Survey {
 }
 
 // Where a stage's flower is, and the throw for it that README.md lists. A flower is larger where
-// the camera stands further back, so that it can be seen on a phone.
-pub data Sighting { center: (Int, Int), radius: Int, aim: Aim }
+// the camera stands further back, so that it can be seen on a phone. It `is_for_mule` if the
+// box never touches it on that throw.
+pub data Sighting { center: (Int, Int), radius: Int, aim: Aim, is_for_mule: Bool = false }
 
 pub fn survey_of(stage: Stage) -> Survey {
   match stage {
@@ -57,7 +58,7 @@ pub fn survey_of(stage: Stage) -> Survey {
       ground: [(130, 0), (160, -170), (250, -420), (800, -420), (875, -190), (910, 20), (1340, 20)],
       far_edge: 910,
       sure_aim: Aim(50, 100),
-      bloom: Sighting { center: (480, -10), radius: 55, aim: Aim(19, 100) },
+      bloom: Sighting { center: (480, -10), radius: 55, aim: Aim(19, 100), is_for_mule: true },
     }
     :swallows_eave => Survey {
       ground: [
@@ -66,7 +67,7 @@ pub fn survey_of(stage: Stage) -> Survey {
       ring: (620, 330),
       far_edge: 1250,
       sure_aim: Aim(33, 74),
-      bloom: Sighting { center: (400, 150), radius: 50, aim: Aim(47, 82) },
+      bloom: Sighting { center: (400, 150), radius: 50, aim: Aim(47, 82), is_for_mule: true },
     }
     :stair => Survey {
       ground: [
@@ -81,7 +82,7 @@ pub fn survey_of(stage: Stage) -> Survey {
       ground: [(160, 0), (520, 20), (900, 90), (1260, 150), (1460, 150)],
       ring: (820, 520),
       sure_aim: Aim(42, 100),
-      bloom: Sighting { center: (500, 320), radius: 55, aim: Aim(46, 100) },
+      bloom: Sighting { center: (500, 320), radius: 55, aim: Aim(46, 100), is_for_mule: true },
     }
     :needle => Survey {
       ground: [
@@ -90,7 +91,7 @@ pub fn survey_of(stage: Stage) -> Survey {
       ],
       far_edge: 1480,
       sure_aim: Aim(52, 100),
-      bloom: Sighting { center: (530, 220), radius: 70, aim: Aim(39, 100) },
+      bloom: Sighting { center: (530, 220), radius: 70, aim: Aim(39, 100), is_for_mule: true },
     }
     :last_barley => Survey {
       ground: [
@@ -108,7 +109,7 @@ pub fn survey_of(stage: Stage) -> Survey {
       ],
       far_edge: 860,
       sure_aim: Aim(65, 100),
-      bloom: Sighting { center: (470, 320), radius: 70, aim: Aim(45, 100) },
+      bloom: Sighting { center: (470, 320), radius: 70, aim: Aim(45, 100), is_for_mule: true },
     }
     :peak => Survey {
       ground: [

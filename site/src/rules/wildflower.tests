@@ -3,7 +3,7 @@ import ./flight { Flight }
 import ./game { Game, after_a_missed_swing }
 import ./land { Bloom, course_of }
 import ./moves { swing_ticks }
-import ./pair { Pair, mule_radius }
+import ./pair { Pair, box_radius, mule_radius }
 import ./progress { Progress }
 import ./vector { Vector }
 
@@ -27,6 +27,19 @@ test "each flower's throw wins it once, give or take a degree" {
   aim = bloom_of(flower).aim
   slipped = Aim(aim.degrees + each(-1..=1), aim.strength)
   expect winnings(Game(Progress(flower.stage)), slipped) == [flower]
+}
+
+test "a flower is said to be the mule's just where its throw keeps the box clear of it" {
+  flower = each(Wildflower.all)
+  bloom = bloom_of(flower)
+  var flight = Flight(Progress(flower.stage), bloom.aim), has_box_touched = false, is_over = false
+  while not is_over {
+    is_over = flight.tick() is not none
+    gap = (flight.pair.box.position - bloom.center).length() - bloom.radius
+    if gap <= box_radius { has_box_touched = true }
+  }
+
+  expect flight.has_flower and bloom.is_for_mule == not has_box_touched
 }
 
 test "the gold dots win nothing after a missed swing either, though the box is heavier" {
