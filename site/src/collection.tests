@@ -100,6 +100,18 @@ test "an album that's cut short is reported and begun afresh, and costs no ballo
   expect in_album(tab, ".count, .damage").starts_with("0 of 14 flowers | The saved album can’t")
   expect tab.count(css(".unreadable")) == 0 and open_stages(tab) == 7
   expect stored_album(tab) == `{"flowers":[],"reached":"stair"}`
+  expect tab.stored(:unsent, "journal") == old_save
+}
+
+test "the journey is still saved once a damaged album has been begun afresh, opened or not" {
+  set_time_limit(2m)
+  tab = open_old_save(album: two_flowers[..30])
+  if each(true, false) { expect in_album(tab, ".count") == "0 of 14 flowers" }
+  wait(5s)
+  expect stored_album(tab) == `{"flowers":[],"reached":"stair"}`
+  tab.reload()
+  expect text_of(tab, ".throws, .contents h3") == "7 throws | 29 of 49 ballots, sealed"
+  expect tab.stored(:unsent, "journal") == old_save
 }
 
 test "damage that's only found as a flower is saved is reported too, and spares that flower" {
@@ -113,6 +125,8 @@ test "damage that's only found as a flower is saved is reported too, and spares 
   wait(2s)
   expect text_of(tab, ".unreadable").starts_with("The saved album can’t be read")
   expect stored_album(tab) == `{"flowers":["musk_rose"],"reached":"apricot_terrace"}`
+  tab.reload()
+  expect text_of(tab, ".throws") == "1 throw"
 }
 
 test "an unreadable album is reported just once, even with nothing to put in its place" {
