@@ -198,15 +198,20 @@ dialog {
   white-space: nowrap;
 }
 
+/* They keep to one row, since a second would make a short window's result scroll. */
 .choices {
   display: flex;
-  flex-wrap: wrap;
   gap: 4px;
 }
 
 .choices button {
   flex: auto;
   padding-inline: 0.4rem;
+}
+
+.choices .primary {
+  line-height: 1;
+  white-space: normal;
 }
 
 /* In a wide picture, the result goes to the left of where camera.stet puts the mule. In any other,
@@ -456,7 +461,7 @@ canvas.mount {
 }
 
 .returns {
-  width: min(42rem, 100vw - 16px);
+  width: min(45rem, 100vw - 16px);
 }
 
 .returns header {
@@ -469,7 +474,7 @@ canvas.mount {
   margin: 0;
   padding: 0;
   overflow: visible;
-  font-size: clamp(0.7rem, 3.3vw, 1rem);
+  font-size: min(3.3vw, 1rem);
   border: 1px solid var(--black);
 }
 
@@ -481,6 +486,7 @@ canvas.mount {
 
 .returns .ledger :is(th, td) {
   min-width: 0;
+  max-width: none;
   height: auto;
   padding: 0.5em clamp(2px, 1vw, 10px);
   font-size: inherit;

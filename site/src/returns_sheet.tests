@@ -63,9 +63,9 @@ test "an election that was already saved at the hall keeps its winner, and has r
 }
 
 test "the sheet fits a phone either way up, and is opened, read to its end and closed by touch" {
-  set_time_limit(3m)
+  set_time_limit(5m)
   (width, height) = each((390, 800), (800, 360), (667, 375))
-  tab = open_save(hall_save(:blue_poppy))
+  tab = open_save(hall_save(each(Flower.all)))
   tab.resize(width, height)
   tab.tap("Returns")
   wait(500ms)
