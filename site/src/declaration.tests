@@ -1,6 +1,6 @@
-import test_tabs { BoundingBox, BrowserTab, css }
+import test_tabs { BoundingBox, BrowserTab, becomes_true, css, open_blank_tab, wait }
 import ./camera { Camera }
-import ./player { canvas_size, open_game }
+import ./player { canvas_size, open_game, says, text_of }
 import ./rules/game { Game }
 import ./rules/progress { Progress }
 import ./rules/vector { Vector }
@@ -47,4 +47,74 @@ test "they all show in a window of any common shape, with or without the line ab
     (320, 568), (568, 320),
   ]
   for (width, height) in windows { expect_all_in_view(tab, width, height) }
+}
+
+// Makes the last throw, and waits until the mule is on its way to the hall.
+fn near_the_hall(width: Int, height: Int, has_touch_screen: Bool = true) -> BrowserTab {
+  tab = open_blank_tab()
+  if has_touch_screen { tab.add_touch_screen() }
+  tab.resize(width, height)
+  tab.set_frame_rate(4)
+  tab.visit("/")
+  tab.store(:unsent, "journal", `{"progress":{"stage":"descent","ballots":49},"throws":14}`)
+  tab.reload()
+  press(tab, Vector(250.0, 100.0), false)
+  angle = (28.0).to_radians()
+  tab.point_at(css("main"), 250.0 - 200.0 * angle.cos(), 100.0 + 200.0 * angle.sin())
+  expect text_of(tab, ".aim") == "28° at 100%"
+  tab.pointer_up()
+  expect becomes_true(20s, () => says(tab, "Press and hold to hurry it"))
+  tab
+}
+
+fn wait_for_result(tab: BrowserTab) {
+  expect becomes_true(10s, () => tab.count(css(".declaration")) == 1)
+}
+
+fn expect_result_alone(tab: BrowserTab) {
+  expect text_of(tab, ".score") == "Delivered in 15 throws. It can be done in 15."
+  expect tab.count(css("dialog")) == 0
+}
+
+test "a finger that hurries the mule, and lifts as the result appears, leaves the result alone" {
+  set_time_limit(3m)
+  (width, height, x, y) = each((390, 800, 195.0, 400.0), (800, 360, 220.0, 225.0))
+  tab = near_the_hall(width, height)
+  tab.finger_down(css("main"), x, y)
+  wait_for_result(tab)
+  winner = text_of(tab, ".winner")
+  tab.finger_up()
+  expect_result_alone(tab)
+  tab.reload()
+  expect text_of(tab, ".winner") == winner
+}
+
+test "so do quick taps or clicks, and after two seconds one press opens the returns" {
+  set_time_limit(3m)
+  (width, height, x, y, is_touch) =
+    each((390, 800, 195.0, 400.0, true), (1366, 768, 340.0, 372.0, false))
+  tab = near_the_hall(width, height, has_touch_screen: is_touch)
+  var presses_on_result = 0
+  while presses_on_result < 3 {
+    presses_on_result += tab.count(css(".declaration"))
+    press(tab, Vector(x, y), is_touch)
+    lift(tab, is_touch)
+    wait(200ms)
+    expect says(tab, "Press and hold") or tab.count(css(".declaration")) == 1
+  }
+
+  expect_result_alone(tab)
+  wait(1200ms)
+  if is_touch { tab.tap("Returns") } else { tab.click("Returns") }
+  expect tab.count(css(".returns")) == 1
+}
+
+fn press(tab: BrowserTab, at: Vector, is_touch: Bool) {
+  if is_touch { return tab.finger_down(css("main"), at.x, at.y) }
+  tab.point_at(css("main"), at.x, at.y)
+  tab.pointer_down()
+}
+
+fn lift(tab: BrowserTab, is_touch: Bool) {
+  if is_touch { tab.finger_up() } else { tab.pointer_up() }
 }
