@@ -14,9 +14,10 @@ with Lot = FairLot {}
 with Speaker = WebAudio {}
 
 // The saved journey is wiped only on the player's yes. Every other change to it goes through
-// `play.save`, which can't set back a box that has yet to reach the hall. The album is only added
-// to.
+// `play.save`, where only a call for another election sets it back or takes its result, and that
+// needs a yes too. The album is only added to.
 claim before play.start_again() { dialog.confirm returned true }
+claim before play.save(entry) { entry is not :another_election or dialog.confirm returned true }
 claim never uses Storage.set except [play.start_again, play.save, collection.save, sound.toggle]
 
 // The lot is the only thing that's left to chance, so no voter is given a choice to reveal. Nothing

@@ -1,6 +1,6 @@
 import test_tabs { BoundingBox, BrowserTab, becomes_true, css, open_blank_tab, wait }
 import ./camera { Camera }
-import ./player { canvas_size, open_game, says, text_of }
+import ./player { canvas_size, open_game, save_at, says, text_of }
 import ./rules/game { Game }
 import ./rules/progress { Progress }
 import ./rules/vector { Vector }
@@ -107,6 +107,32 @@ test "so do quick taps or clicks, and after two seconds one press opens the retu
   wait(1200ms)
   if is_touch { tab.tap("Returns") } else { tab.click("Returns") }
   expect tab.count(css(".returns")) == 1
+}
+
+test "only a press that begins after the result's first second counts, however long it's held" {
+  set_time_limit(5m)
+  is_touch = each(true, false)
+  tab = open_game(stage: :hall)
+  tab.resize(390, 800)
+  for button in tab.bounding_boxes(css(".declaration button")) {
+    middle = Vector(button.x + button.width / 2.0, button.y + button.height / 2.0)
+    for (begins, ends) in [(-1, 0), (-1, 1500), (0, 0), (900, 950), (900, 1500), (1300, 1400)] {
+      save_at(tab, :descent)
+      wait(600ms)
+      if begins < 0 { press(tab, middle, is_touch) }
+      save_at(tab, :hall)
+      if begins >= 0 {
+        wait(Duration.from_ms(begins))
+        press(tab, middle, is_touch)
+      }
+
+      wait(Duration.from_ms(ends - max(begins, 0)))
+      lift(tab, is_touch)
+      expect tab.count(css(".declaration")) == 1
+      expect tab.count(css("dialog")) == (if begins > 1000 { 1 } else { 0 })
+      tab.press("escape")
+    }
+  }
 }
 
 fn press(tab: BrowserTab, at: Vector, is_touch: Bool) {
