@@ -1,6 +1,7 @@
 // The page is laid out as a seed packet, with the game as its picture.
 import widgets/dialog
 import ./album_page { AlbumPage }
+import ./arrival
 import ./collection
 import ./declaration { Declaration }
 import ./label { Label }
@@ -28,7 +29,7 @@ claim never uses FairLot.draw except [play.save_progress]
 claim never uses Journal.declared_winner except [Declaration]
 
 view Page() {
-  <main class="packet light" on.keydown={play.key_down(event)} on.keyup={play.key_up(event)}>
+  <main class="packet light" on.pointerdown={arrival.note_press(event)} on.keydown={play.key_down(event)} on.keyup={play.key_up(event)}>
     <header>
       <p class="throws">{play.journal.throws.with_noun("throw", "throws")}</p>
       <h1>"The Weight " <i>"of the"</i> " Vote"</h1>

@@ -48,6 +48,7 @@ test "a whole election, from the first throw to the count and round again" {
   expect text_of(tab, ".declaration") == declared
 
   tab.press_in("Hold another election", "space")
+  tab.press_in("Call a new election", "space")
   expect tab.is_visible("0 of 49 ballots, sealed") and tab.count(css(".declaration")) == 0
 }
 
@@ -79,6 +80,7 @@ test "the missing flowers are won on visits by the keys, and outlast another ele
   tab.click("Back to the election")
   expect text_of(tab, ".throws, .picked") == "0 throws | 14 of 14 flowers"
   tab.click("Hold another election")
+  tab.click("Call a new election")
   tab.reload()
   expect text_of(tab, ".throws, .contents h3") == "0 throws | 0 of 49 ballots, sealed"
   expect in_album(tab, ".count, .flourish") == "14 of 14 flowers | ❦ Every flower of the district ❦"

@@ -53,11 +53,10 @@ test "the stages behind an older journey are saved soon, and before it's wiped" 
   set_time_limit(2m)
   tab = open_game(stage: :hall)
   expect stored_album(tab) is none
-  match each("wait", "another", "again") {
+  match each("wait", "Hold another election", "Start again") {
     "wait" => wait(3s)
-    "another" => tab.click("Hold another election")
-    else => {
-      tab.click("Start again")
+    button => {
+      tab.click(button)
       tab.click("Call a new election")
     }
   }

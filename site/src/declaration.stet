@@ -1,4 +1,5 @@
 // The notice that's posted at the hall when the count is done.
+import ./arrival
 import ./play
 import ./returns_sheet { ReturnsSheet }
 import ./rules/count { Flower }
@@ -36,8 +37,13 @@ pub view Declaration() {
       <b class="picked">{play.album.label()}</b>
     </p>
     <div class="choices">
-      <button on.click={@is_sheet_open = true}>"Returns"</button>
-      <button class="primary" on.click={play.hold_another_election()}>
+      <button on.click={if arrival.is_meant(event) { @is_sheet_open = true }}>
+        "Returns"
+      </button>
+      <button
+        class="primary"
+        on.click={if arrival.is_meant(event) { play.ask_to_hold_another_election() }}
+      >
         "Hold another election"
       </button>
     </div>

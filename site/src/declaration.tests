@@ -1,6 +1,6 @@
 import test_tabs { BoundingBox, BrowserTab, becomes_true, css, open_blank_tab, wait }
 import ./camera { Camera }
-import ./player { canvas_size, open_game, save_at, says, text_of }
+import ./player { canvas_size, fling, open_game, open_stages, save_at, says, text_of }
 import ./rules/game { Game }
 import ./rules/progress { Progress }
 import ./rules/vector { Vector }
@@ -130,8 +130,9 @@ test "only a press that begins after the result's first second counts, however l
       lift(tab, is_touch)
       expect tab.count(css(".declaration")) == 1
       expect tab.count(css("dialog")) == (if begins > 1000 { 1 } else { 0 })
-      tab.press("escape")
     }
+
+    tab.click(if tab.count(css(".returns")) == 1 { "Close" } else { "Keep the result" })
   }
 }
 
@@ -143,4 +144,62 @@ fn press(tab: BrowserTab, at: Vector, is_touch: Bool) {
 
 fn lift(tab: BrowserTab, is_touch: Bool) {
   if is_touch { tab.finger_up() } else { tab.pointer_up() }
+}
+
+const result_in_15 = `{"progress":{"stage":"hall","ballots":49},"throws":15,"winner":"blue_poppy"}`
+
+fn ask_at_the_hall() -> BrowserTab {
+  tab = open_game()
+  tab.store(:unsent, "journal", result_in_15, is_heard: false)
+  tab.reload()
+  tab.click("Hold another election")
+  tab
+}
+
+fn standing(tab: BrowserTab) -> Text { text_of(tab, ".throws, footer h2, .contents h3") }
+
+test "holding another election asks first, and only a yes goes ahead" {
+  set_time_limit(2m)
+  tab = ask_at_the_hall()
+  expect text_of(tab, "dialog h2, dialog p")
+    == "Hold another election? | This result will be gone, and the mule will set out with an empty box. The album is kept."
+  tab.click("Keep the result")
+  tab.click("Hold another election")
+  tab.press("escape")
+  expect_result_alone(tab)
+  expect text_of(tab, ".winner") == "Blue Poppy 25"
+  expect tab.stored(:unsent, "journal") == result_in_15
+
+  tab.click("Hold another election")
+  tab.click("Call a new election")
+  expect standing(tab) == "0 throws | Apricot Terrace | 0 of 49 ballots, sealed"
+  expect open_stages(tab) == 15
+}
+
+test "no answer touches an election that another tab has begun meanwhile, and no key plays it" {
+  set_time_limit(3m)
+  (first, second) = (ask_at_the_hall(), open_game())
+  second.click("Hold another election")
+  second.click("Call a new election")
+  fling(second, 40, 80)
+  expect becomes_true(15s, () => says(second, "The millers"))
+
+  first.click(css("dialog p"))
+  for _ in 0..2 { first.press("space") }
+  first.click(each("Call a new election", "Keep the result"))
+  for tab in [first, second] {
+    expect standing(tab) == "1 throw | Millstone | 3 of 49 ballots, sealed"
+  }
+}
+
+test "nor does a yes wipe that election's result, even one that's unheard or just like the last" {
+  set_time_limit(2m)
+  (is_heard, next_result) =
+    each((true, result_in_15), (false, result_in_15.replace("blue_poppy", "rhododendron")))
+  tab = ask_at_the_hall()
+  save_at(tab, :brook, is_heard: is_heard)
+  tab.store(:unsent, "journal", next_result, is_heard: is_heard)
+  tab.click("Call a new election")
+  expect_result_alone(tab)
+  expect tab.stored(:unsent, "journal") == next_result
 }

@@ -56,6 +56,11 @@ tested claim @game.progress == @journal.progress
 pub live album = collection.album.at(@game.progress.stage)
 pub var is_album_open = false
 
+// What "Hold another election" last asked about, until the journey moves on.
+var result_in_question: Journal? = none
+
+live is_asking = ask_to_start_again.running or ask_to_hold_another_election.running
+
 // How the box is pulled back, if it is.
 pub var aim: Aim? = none
 
@@ -71,6 +76,7 @@ fn catch_up() {
 
 fn resume() {
   @in_memory = @journal
+  @result_in_question = none
   @outing.take_up(@journal.progress)
   if @visit is none { relax() }
 }
@@ -142,7 +148,24 @@ fn start_again() {
   resume()
 }
 
-pub fn hold_another_election() {
+pub action ask_to_hold_another_election() {
+  skip if running
+
+  @result_in_question = @journal
+  if await dialog.confirm(
+    "Hold another election?",
+    detail: "This result will be gone, and the mule will set out with an empty box. The album is kept.",
+    accept: "Call a new election",
+    decline: "Keep the result",
+    is_destructive: true,
+  ) {
+    // The yes isn't about an election that another tab has begun since, even one that's over.
+    read_again()
+    if @result_in_question == @journal { hold_another_election() }
+  }
+}
+
+fn hold_another_election() {
   collection.save(@game.progress.stage)
   save(:another_election)
   resume()
@@ -251,7 +274,7 @@ pub fn lift(event: PointerEvent) {
 }
 
 pub fn key_down(event: KeyEvent) {
-  if event.ctrl or event.alt or event.meta or ask_to_start_again.running or @is_album_open {
+  if event.ctrl or event.alt or event.meta or @is_asking or @is_album_open {
     return
   }
 

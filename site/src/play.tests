@@ -113,6 +113,7 @@ test "a tab that still shows an old result can't wipe the next election" {
   tab = open_game(stage: :hall)
   save_at(tab, :stair, is_heard: false)
   tab.click("Hold another election")
+  tab.click("Call a new election")
   expect tab.stored(:unsent, "journal") == `{"progress":{"stage":"stair","ballots":29},"throws":0}`
   expect tab.is_visible("29 of 49 ballots, sealed")
 }
@@ -298,7 +299,9 @@ test "a save that's torn during play is left alone, and the box still reaches th
   tab.store(:unsent, "journal", torn_save, is_heard: each(true, false))
   fling(tab, 28, 100)
   expect becomes_true(15s, () => tab.is_visible("Carried by one vote"))
+  wait(2s)
   tab.click("Hold another election")
+  tab.click("Call a new election")
   expect tab.is_visible("0 of 49 ballots, sealed") and tab.stored(:unsent, "journal") == torn_save
 }
 

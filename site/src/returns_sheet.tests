@@ -171,13 +171,8 @@ test "another tab's new election closes the sheet, which stays shut when that re
   (first, second) = (open_save(hall_save(:blue_poppy)), open_game())
   first.click("Returns")
   expect is_open(first) and not is_open(second)
-  if each(true, false) {
-    second.click("Hold another election")
-  } else {
-    second.click("Start again")
-    second.click("Call a new election")
-  }
-
+  second.click(each("Hold another election", "Start again"))
+  second.click("Call a new election")
   expect becomes_true(1s, () => not is_open(first))
   expect text_of(first, "footer h2, .contents h3") == "Apricot Terrace | 0 of 49 ballots, sealed"
   first.press("up")
@@ -187,6 +182,7 @@ test "another tab's new election closes the sheet, which stays shut when that re
   save_at(first, :descent)
   fling(first, 28, 100)
   expect becomes_true(30s, () => first.is_visible("Returns"))
+  wait(2s)
   expect not is_open(first) and read_returns(first).size == 8
 }
 
