@@ -1,4 +1,5 @@
 """Plays the built site in a real Chromium, for the faults that a page test can't cause."""
+import contextlib
 import fcntl
 import functools
 import http.server
@@ -101,13 +102,12 @@ class Browser:
         assert "exceptionDetails" not in reply, reply
         return reply["result"].get("value")
 
-    def run_on_opening(self, script):
-        self.call("Page.addScriptToEvaluateOnNewDocument", source=script)
-
-    def open(self):
-        """Opens or reloads the page, and returns as soon as the picture is there."""
+    def open(self, script=""):
+        """Opens or reloads the page, with `script` run first, and waits just for the picture."""
+        added = self.call("Page.addScriptToEvaluateOnNewDocument", source=script)
         self.call("Page.navigate", url=site_address())
         wait_until(lambda: self.run("document.querySelector('#mountains')?.width > 300"))
+        self.call("Page.removeScriptToEvaluateOnNewDocument", **added)
 
     def text_of(self, selector):
         matches = f"[...document.querySelectorAll({selector!r})]"
@@ -133,3 +133,8 @@ class Browser:
         shown = self.text_of("footer h2, .contents h3, .album .count")
         self.click("Close")
         return shown
+
+    def wait_for_standing(self, expected):
+        with contextlib.suppress(AssertionError):
+            wait_until(lambda: self.standing() == expected, seconds=60)
+        expect(self.standing(), expected)

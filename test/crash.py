@@ -5,14 +5,13 @@ import tempfile
 import time
 
 from chromium import Browser, expect
+from crashes import AT_WEAVERS_SHELF, reach_millstone, reach_weavers_shelf
 
 with tempfile.TemporaryDirectory(ignore_cleanup_errors=True) as folder:
     with Browser(f"{folder}/killed") as browser:
         browser.open()
-        browser.fling(40, 80)
-        browser.wait_for("The millers")
-        browser.fling(72, 100)
-        browser.wait_for("Weavers’ Shelf")
+        reach_millstone(browser)
+        reach_weavers_shelf(browser)
         time.sleep(3)
 
     for slowdown in [1, 4]:
@@ -23,5 +22,5 @@ with tempfile.TemporaryDirectory(ignore_cleanup_errors=True) as folder:
             browser.fling(10, 50)
             time.sleep(7)
             browser.open()
-            expect(browser.standing(), "Weavers’ Shelf | 8 of 49 ballots, sealed | 2 of 14 flowers")
+            expect(browser.standing(), AT_WEAVERS_SHELF)
             expect(browser.text_of(".throws"), "2 throws", "3 throws")

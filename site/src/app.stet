@@ -8,6 +8,7 @@ import ./label { Label }
 import ./lot { FairLot, Lot }
 import ./mountains { Mountains }
 import ./play
+import ./recovery
 import ./rules/journal { Journal }
 import ./sound { Speaker, WebAudio }
 
@@ -18,8 +19,15 @@ with Speaker = WebAudio {}
 // `play.save`, where only a call for another election sets it back or takes its result, and that
 // needs a yes too. The album is only added to.
 claim before play.start_again() { dialog.confirm returned true }
-claim before play.save(entry) { entry is not :another_election or dialog.confirm returned true }
+
+claim before play.save(entry) {
+  entry is not :another_election or dialog.confirm returned true
+}
+
 claim never uses Storage.set except [play.start_again, play.save, collection.save, sound.toggle]
+
+// Neither is written until whatever a crash took from them has been put back.
+claim before Storage.set(area) { area != :unsent or recovery.is_over returned true }
 
 // The lot is the only thing that's left to chance, so no voter is given a choice to reveal. Nothing
 // but the notice at the hall, which hands it to its returns, asks how it fell: not the picture, the
@@ -29,7 +37,12 @@ claim never uses FairLot.draw except [play.save_progress]
 claim never uses Journal.declared_winner except [Declaration]
 
 view Page() {
-  <main class="packet light" on.pointerdown={arrival.note_press(event)} on.keydown={play.key_down(event)} on.keyup={play.key_up(event)}>
+  <main
+    class="packet light"
+    on.pointerdown={arrival.note_press(event)}
+    on.keydown={play.key_down(event)}
+    on.keyup={play.key_up(event)}
+  >
     <header>
       <p class="throws">{play.journal.throws.with_noun("throw", "throws")}</p>
       <h1>"The Weight " <i>"of the"</i> " Vote"</h1>

@@ -274,9 +274,7 @@ pub fn lift(event: PointerEvent) {
 }
 
 pub fn key_down(event: KeyEvent) {
-  if event.ctrl or event.alt or event.meta or @is_asking or @is_album_open {
-    return
-  }
+  if event.ctrl or event.alt or event.meta or @is_asking or @is_album_open { return }
 
   match event.key {
     "ArrowUp" => nudge(1, 0)
