@@ -27,7 +27,9 @@ claim before play.save(entry) {
 claim never uses Storage.set except [play.start_again, play.save, collection.save, sound.toggle]
 
 // Neither is written until whatever a crash took from them has been put back.
-claim before Storage.set(area) { area != :unsent or recovery.is_over returned true }
+claim before play.start_again() { recovery.is_over returned true }
+claim before play.save(_) { recovery.is_over returned true }
+claim before collection.save(_) { recovery.is_over returned true }
 
 // The lot is the only thing that's left to chance, so no voter is given a choice to reveal. Nothing
 // but the notice at the hall, which hands it to its returns, asks how it fell: not the picture, the

@@ -4,6 +4,7 @@ import widgets/dialog
 import ./collection
 import ./cues { cue_between, cue_on_visit }
 import ./lot { Lot }
+import ./recovery
 import ./rules/aim { Aim }
 import ./rules/journal { Entry, Journal }
 import ./rules/outing { Outing }
@@ -81,12 +82,12 @@ fn resume() {
   if @visit is none { relax() }
 }
 
-// Such a journey's stages are saved even if it isn't played. That waits a little, so as not to
-// write over an album that's coming back after a crash.
+// Such a journey's stages are soon saved, even if it isn't played.
 task save_stages_behind {
   restart on @game.progress.stage
 
   await sleep(3s)
+  await recovery.wait()
   collection.save(@game.progress.stage)
 }
 
@@ -99,7 +100,7 @@ pub fn close_album() {
   @is_album_open = false
 
   // The album has shown any report of damage, so that can go.
-  collection.save(@game.progress.stage)
+  if recovery.is_over() { collection.save(@game.progress.stage) }
   collection.dismiss_report()
 }
 
@@ -132,6 +133,7 @@ pub action ask_to_start_again() {
     decline: "Carry on",
     is_destructive: true,
   ) {
+    await recovery.wait()
     start_again()
   }
 }
@@ -159,6 +161,8 @@ pub action ask_to_hold_another_election() {
     decline: "Keep the result",
     is_destructive: true,
   ) {
+    await recovery.wait()
+
     // The yes isn't about an election that another tab has begun since, even one that's over.
     read_again()
     if @result_in_question == @journal { hold_another_election() }
@@ -181,13 +185,23 @@ pub fn advance(seconds: F64) {
 }
 
 fn tick() {
-  (before, known) = (copy @on_show, copy @game.progress)
+  earlier = copy @outing
+  (before, known) = (earlier.on_show(), earlier.election.progress)
   won = @outing.tick()
-  if won is not none or @game.progress.stage != known.stage {
-    collection.save(@game.progress.stage, won: won)
+  if won is not none or @game.progress != known {
+    // Nothing is won until it can be saved, so play stands still just short of that.
+    if not recovery.is_over() {
+      @outing = earlier
+      return
+    }
+
+    if won is not none or @game.progress.stage != known.stage {
+      collection.save(@game.progress.stage, won: won)
+    }
+
+    if @game.progress != known { save_progress() }
   }
 
-  if @game.progress != known { save_progress() }
   if won is not none { sound.play(:flower) }
   cue = if @visit is some(visit) { cue_on_visit(before, visit) } else { cue_between(before, @game) }
   if cue is some(heard) { sound.play(heard) }
@@ -224,9 +238,21 @@ fn pace() -> F64 {
 fn throw() {
   chosen = @aim else return
   @outing.throw(chosen)
-  if @visit is none { @last_aim = chosen }
-  save(:throw)
+  if @visit is none {
+    @last_aim = chosen
+    count_throw()
+  }
+
   relax()
+}
+
+// A throw isn't counted if it turns out to have been made from an older save.
+action count_throw() {
+  overlap if running
+
+  made_at = copy @game.progress
+  await recovery.wait()
+  if @game.progress == made_at { save(:throw) }
 }
 
 // Drops whatever the player was in the middle of.

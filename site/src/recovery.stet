@@ -12,3 +12,8 @@ task wait_for_saves {
 }
 
 pub fn is_over() -> Bool { @has_waited }
+
+// The claim in app.stet can't see the condition of an `await until`, so this asks by a plain call.
+pub fn wait() {
+  while not is_over() { await until @has_waited }
+}
