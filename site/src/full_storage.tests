@@ -1,0 +1,65 @@
+// What's won while storage is full is saved once there's room.
+import test_tabs { BrowserTab, becomes_true, role, wait }
+import ./player { fling, in_album, open_game, open_old_save, says, text_of, verdict, visit }
+
+with test_tabs
+
+fn is_warning(tab: BrowserTab) -> Bool {
+  tab.texts(role(:alert)).any(words => words.contains("couldn't be saved"))
+}
+
+// The spell is long enough that no save which was put off can end it by chance.
+fn make_room(tab: BrowserTab) {
+  wait(4s)
+  tab.set_storage_full(false)
+  wait(5s)
+}
+
+fn standing(tab: BrowserTab) -> Text {
+  text_of(tab, ".throws, footer h2, .contents h3") + " | " + in_album(tab, ".count")
+}
+
+const one_flower = `{"flowers":["musk_rose"],"reached":"stair"}`
+
+test "a flower that's won on a visit is saved without leaving it, and the warning goes" {
+  set_time_limit(2m)
+  tab = open_old_save(album: one_flower)
+  tab.set_storage_full(true)
+  visit(tab, :millstone)
+  fling(tab, 72, 100)
+  expect verdict(tab) == "The Himalayan Balsam is yours." and is_warning(tab)
+  make_room(tab)
+  expect not is_warning(tab)
+  tab.reload()
+  expect standing(tab)
+    == "7 throws | The Giant’s Stair | 29 of 49 ballots, sealed | 2 of 14 flowers"
+}
+
+fn reach_millstone_unsaved() -> BrowserTab {
+  tab = open_game()
+  tab.set_storage_full(true)
+  fling(tab, 40, 80)
+  expect becomes_true(15s, () => says(tab, "The millers")) and is_warning(tab)
+  tab
+}
+
+test "ballots are saved with no further play" {
+  set_time_limit(2m)
+  tab = reach_millstone_unsaved()
+  make_room(tab)
+  tab.reload()
+  expect standing(tab) == "1 throw | Millstone | 3 of 49 ballots, sealed | 1 of 14 flowers"
+  expect in_album(tab, ".name") == "Musk Rose"
+}
+
+test "a tab that couldn't save gives way to one that saved first, and goes on warning" {
+  set_time_limit(2m)
+  tab = reach_millstone_unsaved()
+  tab.set_storage_full(false)
+  one_miss = `{"progress":{"stage":"apricot_terrace","ballots":0},"throws":1}`
+  tab.store(:unsent, "journal", one_miss, is_heard: each(true, false))
+  wait(5s)
+  expect is_warning(tab)
+  tab.reload()
+  expect standing(tab).starts_with("1 throw | Apricot Terrace | 0 of 49 ballots, sealed")
+}
