@@ -24,11 +24,18 @@ claim before play.save(entry) {
   entry is not :another_election or dialog.confirm returned true
 }
 
-claim never uses Storage.set except [play.start_again, play.save, collection.save, sound.toggle]
+claim never uses Storage.set except [
+  play.start_again,
+  play.save,
+  play.save_again,
+  collection.save,
+  sound.switch,
+]
 
 // Neither is written until whatever a crash took from them has been put back.
 claim before play.start_again() { recovery.is_over returned true }
 claim before play.save(_) { recovery.is_over returned true }
+claim before play.save_again() { recovery.is_over returned true }
 claim before collection.save(_) { recovery.is_over returned true }
 
 // The lot is the only thing that's left to chance, so no voter is given a choice to reveal. Nothing

@@ -1,5 +1,7 @@
 // The player's album. It has a save of its own, so damage to it or to the journey spares the other.
+import json
 import storage
+import ./recovery { retry_interval }
 import ./rules/album { Album }
 import ./rules/route { Stage }
 import ./rules/wildflower { Wildflower }
@@ -14,7 +16,7 @@ var was_begun_afresh = false
 pub live album = if @saved.is_unreadable { Album() } else { @saved.value }
 pub live has_damage_to_report = @saved.is_unreadable or @was_begun_afresh
 
-// The claims in app.stet trust this to change the save only by `Album.enter`. That's applied to the
+// The claims in app.stet trust this to change the save only by adding to it. That's done to the
 // newest save, so it adds to whatever another tab has won.
 pub fn save(reached: Stage, won: Wildflower? = none) {
   @saved.read_again()
@@ -27,6 +29,21 @@ pub fn save(reached: Stage, won: Wildflower? = none) {
 
   if won is none and @album.at(reached) == @album and not @saved.has_failed { return }
   @saved.change(it => it.enter(reached, won))
+
+  // Once a slot has failed, it neither takes another tab's save nor writes over it.
+  if @saved.has_failed and stored() is some(theirs) { @saved.set(theirs.joined(@saved.value)) }
+}
+
+fn stored() -> Album? { json.try_decode<Album>(try Storage.get(:unsent, save_key)) }
+
+task save_once_there_is_room {
+  run while @saved.has_failed
+
+  await recovery.wait()
+  loop {
+    await sleep(retry_interval)
+    save(:apricot_terrace)  // This adds nothing.
+  }
 }
 
 pub fn dismiss_report() { @was_begun_afresh = false }

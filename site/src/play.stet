@@ -4,7 +4,7 @@ import widgets/dialog
 import ./collection
 import ./cues { cue_between, cue_on_visit }
 import ./lot { Lot }
-import ./recovery
+import ./recovery { retry_interval }
 import ./rules/aim { Aim }
 import ./rules/journal { Entry, Journal }
 import ./rules/outing { Outing }
@@ -221,6 +221,21 @@ fn save(entry: Entry) {
   if @journal.progress != known { return }
   @in_memory.enter(entry)
   if not @is_save_unreadable { @saved.change(it => it.enter(entry)) }
+}
+
+task save_once_there_is_room {
+  run while @saved.has_failed
+
+  await recovery.wait()
+  loop {
+    await sleep(retry_interval)
+    save_again()
+  }
+}
+
+// The slot still has what it couldn't write, and won't write that over another tab's save.
+fn save_again() {
+  @saved.change(_ => {})
 }
 
 // A tab that was frozen may not have heard of another's save.

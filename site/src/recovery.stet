@@ -1,6 +1,9 @@
 // After a crash the page opens with older saves, and Stet puts back the newer ones a moment later.
 // A save that's written before then stays as it is, and what the crash took from it is lost.
 
+// How often a save that has failed is tried again, since a browser doesn't say when there's room.
+pub const retry_interval = 1s
+
 var has_waited = false
 
 // Stet says nothing if there's nothing to put back. But it takes a tab's calls on the browser's

@@ -2,13 +2,25 @@
 import browser
 import storage
 import ./cues { Cue }
+import ./recovery { retry_interval }
 
 live setting = storage.slot("sound", true)
 pub live is_on = @setting.value
 
 var audio: AudioContext? = none
 
-pub fn toggle() { @setting.set(not @is_on) }
+pub fn toggle() { switch(not @is_on) }
+
+fn switch(to: Bool) { @setting.set(to) }
+
+task save_once_there_is_room {
+  run while @setting.has_failed
+
+  loop {
+    await sleep(retry_interval)
+    switch(@is_on)
+  }
+}
 
 pub fn play(cue: Cue) {
   if not @is_on { return }

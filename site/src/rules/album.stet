@@ -52,3 +52,14 @@ pub fn Album.at(self, stage: Stage) -> Album {
   album.enter(stage, none)
   album
 }
+
+// All that's in either album.
+pub fn Album.joined(self, other: Album) -> Album {
+  claim every flower: Wildflower { result.has(flower) == (@has(flower) or other.has(flower)) }
+  claim every stage: Stage {
+    result.has_passed(stage) == (@has_passed(stage) or other.has_passed(stage))
+  }
+
+  flowers = @flowers + other.flowers.filter(flower => not @has(flower))
+  Album { flowers, reached: @at(other.reached).reached }
+}
