@@ -15,9 +15,9 @@ import ./sound { Speaker, WebAudio }
 with Lot = FairLot {}
 with Speaker = WebAudio {}
 
-// The saved journey is wiped only on the player's yes. Every other change to it goes through
-// `play.save`, where only a call for another election sets it back or takes its result, and that
-// needs a yes too. The album is only added to.
+// The saved journey is wiped only on the player's yes. All that's played goes through `play.save`,
+// where only a call for another election sets it back or takes its result, and that needs a yes
+// too. The album is only added to.
 claim before play.start_again() { dialog.confirm returned true }
 
 claim before play.save(entry) {
@@ -28,7 +28,11 @@ claim never uses Storage.set except [
   play.start_again,
   play.save,
   play.save_again,
+  play.take_back,
   collection.save,
+  collection.take_back,
+  recovery.has_room_for,
+  recovery.keep_spare,
   sound.switch,
 ]
 
@@ -37,6 +41,8 @@ claim before play.start_again() { recovery.is_over returned true }
 claim before play.save(_) { recovery.is_over returned true }
 claim before play.save_again() { recovery.is_over returned true }
 claim before collection.save(_) { recovery.is_over returned true }
+claim before play.take_back(_) { recovery.read_spares returned some(_) }
+claim before collection.take_back(_) { recovery.read_spares returned some(_) }
 
 // The lot is the only thing that's left to chance, so no voter is given a choice to reveal. Nothing
 // but the notice at the hall, which hands it to its returns, asks how it fell: not the picture, the

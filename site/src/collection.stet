@@ -46,4 +46,17 @@ task save_once_there_is_room {
   }
 }
 
+task keep_spare {
+  run while recovery.has_read_spares and not @saved.has_failed
+  restart on @saved.found
+
+  await recovery.keep_spare(save_key)
+}
+
+pub fn take_back(spares: Map<Text, Text>) {
+  spare = json.try_decode<Album>(spares.get(save_key) else return) else return
+  @saved.read_again()
+  if not @saved.is_unreadable { @saved.change(it => it = it.joined(spare)) }
+}
+
 pub fn dismiss_report() { @was_begun_afresh = false }

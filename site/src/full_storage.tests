@@ -1,7 +1,7 @@
 // What's won while storage is full is saved once there's room.
 import test_tabs { BrowserTab, becomes_true, role, wait }
 import ./player {
-  fling, in_album, open_game, open_old_save, save_at, says, text_of, verdict, visit,
+  fling, in_album, old_save, open_game, open_old_save, save_at, says, text_of, verdict, visit,
 }
 
 with test_tabs
@@ -132,4 +132,13 @@ test "a warning that's dismissed stays away while storage is still full" {
   tab.click("Dismiss")
   wait(5s)
   expect not is_warning(tab)
+}
+
+test "trying again leaves alone a save that has been torn meanwhile" {
+  set_time_limit(2m)
+  tab = reach_millstone_unsaved()
+  tab.set_storage_full(false)
+  tab.store(:unsent, "journal", old_save[..30], is_heard: each(true, false))
+  wait(5s)
+  expect tab.stored(:unsent, "journal") == old_save[..30]
 }

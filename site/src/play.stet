@@ -238,6 +238,21 @@ fn save_again() {
   @saved.change(_ => {})
 }
 
+task keep_spare {
+  run while recovery.has_read_spares and not @saved.has_failed
+  restart on @saved.found
+
+  await recovery.keep_spare(save_key)
+}
+
+pub fn take_back(spares: Map<Text, Text>) {
+  spare = Journal.from_text(spares.get(save_key) else return) else return
+  read_again()
+  if @is_save_unreadable or not @journal.progress.is_behind(spare.progress) { return }
+  @saved.set(spare)
+  resume()
+}
+
 // A tab that was frozen may not have heard of another's save.
 fn read_again() {
   @earlier_save.read_again()

@@ -1,22 +1,74 @@
 // After a crash the page opens with older saves, and Stet puts back the newer ones a moment later.
 // A save that's written before then stays as it is, and what the crash took from it is lost.
+//
+// Stet can't put a save back if storage is full, or if the browser's database is very slow. It
+// doesn't say so either, so each save has a spare among the page's files.
+import ./collection
+import ./play
 
-// How often a save that has failed is tried again, since a browser doesn't say when there's room.
+// How often storage is tried again, since a browser doesn't say when it's ready or has room.
 pub const retry_interval = 1s
+
+// Stet gives up on the database after 20 seconds.
+const doubtful_delay = 15s
+
+// This is more than the journey and a full album take together.
+const bytes_for_saves = 1000
+
+const spare_prefix = "spare/"
 
 var has_waited = false
 
-// Stet says nothing if there's nothing to put back. But it takes a tab's calls on the browser's
-// database in order, and that one is the first. So it's done once any file has been looked for,
-// even if that's refused.
-task wait_for_saves {
-  _ = await Storage.get_file("any")
-  @has_waited = true
+// No spare is replaced before this.
+pub var has_read_spares = false
+
+// Stet takes a tab's calls on the database in order, and its own is the first. So it's done once
+// the spares have been asked for. If that's refused, play goes on while they're asked for again.
+task recover {
+  began = Clock.monotonic()
+  while not @has_read_spares {
+    if @has_waited { await sleep(retry_interval) }
+    if await read_spares() is some(spares) {
+      // Otherwise a spare that differs is the older, since it's written after its save.
+      if @has_waited or Clock.monotonic() - began > doubtful_delay or not has_room_for(spares) {
+        play.take_back(spares)
+        collection.take_back(spares)
+      }
+
+      @has_read_spares = true
+    }
+
+    @has_waited = true
+  }
 }
 
 pub fn is_over() -> Bool { @has_waited }
 
-// The claim in app.stet can't see the condition of an `await until`, so this asks by a plain call.
+// The claims in app.stet can't see the condition of an `await until`, so this asks by a plain call.
 pub fn wait() {
   while not is_over() { await until @has_waited }
+}
+
+// Gives those that differ from their saves, by key, or none if the browser refuses.
+fn read_spares() -> Map<Text, Text>? {
+  var spares = Map<Text, Text>()
+  for (name, file) in try await Storage.files(spare_prefix) {
+    key = name[spare_prefix.size..]
+    text = await Files.read_text(file) else continue
+    if Storage.get(:unsent, key) != text { spares[key] = text }
+  }
+
+  spares
+}
+
+fn has_room_for(spares: Map<Text, Text>) -> Bool {
+  if spares.is_empty() { return true }
+  has_room = Storage.set(:local, "room", " ".repeat(bytes_for_saves))
+  _ = Storage.set(:local, "room", none)
+  has_room
+}
+
+pub fn keep_spare(key: Str) {
+  file = Storage.get(:unsent, key).map(text => Files.from_bytes(key, "application/json", text))
+  _ = await Storage.set_file(spare_prefix + key, file)
 }

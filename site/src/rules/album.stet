@@ -54,7 +54,7 @@ pub fn Album.at(self, stage: Stage) -> Album {
 }
 
 // All that's in either album.
-pub fn Album.joined(self, other: Album) -> Album {
+pub fn Album.joined(take self, other: Album) -> Album {
   claim every flower: Wildflower { result.has(flower) == (@has(flower) or other.has(flower)) }
   claim every stage: Stage {
     result.has_passed(stage) == (@has_passed(stage) or other.has_passed(stage))
