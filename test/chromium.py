@@ -52,7 +52,8 @@ class Browser:
         program = os.environ.get("CHROME_PATH", "chromium")
         self.process = subprocess.Popen(
             [program, "--headless", "--no-sandbox", "--disable-background-networking",
-             "--remote-debugging-pipe", f"--user-data-dir={profile}", "about:blank"],
+             "--disable-gpu-process-crash-limit", "--remote-debugging-pipe",
+             f"--user-data-dir={profile}", "about:blank"],
             preexec_fn=connect, close_fds=False, start_new_session=True,
             stdout=subprocess.DEVNULL, stderr=subprocess.DEVNULL)
         os.close(its_input)
@@ -62,8 +63,7 @@ class Browser:
         target = self.call("Target.createTarget", url="about:blank")["targetId"]
         self.tab = self.call("Target.attachToTarget", targetId=target, flatten=True)["sessionId"]
         self.call("Page.enable")
-        self.call("Emulation.setDeviceMetricsOverride",
-                  width=1000, height=640, deviceScaleFactor=1, mobile=False)
+        self.resize(1000, 640)
 
     def __enter__(self):
         return self
@@ -101,6 +101,10 @@ class Browser:
         reply = self.call("Runtime.evaluate", expression=script, awaitPromise=True, returnByValue=True)
         assert "exceptionDetails" not in reply, reply
         return reply["result"].get("value")
+
+    def resize(self, width, height):
+        self.call("Emulation.setDeviceMetricsOverride",
+                  width=width, height=height, deviceScaleFactor=1, mobile=False)
 
     def open(self, script=""):
         """Opens or reloads the page, with `script` run first, and waits just for the picture."""
