@@ -50,7 +50,7 @@ view Mount(stage: Stage) {
     <h3>{stage.title}</h3>
     match Wildflower.at(stage) {
       some(flower) if play.album.has(flower) => {
-        <canvas class="mount" aria-hidden="true" on.mount={press(element, flower)}></canvas>
+        <canvas class="mount" aria-hidden="true" on.mount={keep_pressed(element, flower)}></canvas>
         <p class="name">{flower.title}</p>
       }
       some(_) => {
@@ -74,6 +74,12 @@ view Mount(stage: Stage) {
       <small>"Not yet passed"</small>
     }
   </li>
+}
+
+// A restart of the browser's graphics wipes the canvas.
+fn keep_pressed(canvas: HTMLCanvasElement, flower: Wildflower) {
+  press(canvas, flower)
+  canvas.on_contextrestored(_ => press(canvas, flower))
 }
 
 // Paints a flower flat on its mount, with a strip of paper over the stalk.

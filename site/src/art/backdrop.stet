@@ -22,6 +22,8 @@ pub fn Backdrop.new(pixels: Vector) -> Backdrop {
   }
 }
 
+pub fn Backdrop.is_wiped(self) -> Bool { [@sky, @far_range, @near_range].any(ink.is_wiped) }
+
 // The pen has to be measuring in the canvas's own pixels.
 pub fn Backdrop.draw(self, pen: Pen, camera: Camera, seconds: F64) {
   unit = F64(pen.canvas.height) / height

@@ -18,6 +18,8 @@ pub type Trusses { sheets: List<Pen> }
 
 pub fn Trusses.new() -> Trusses { Trusses { sheets: Variety.all.map(paint_truss) } }
 
+pub fn Trusses.is_wiped(self) -> Bool { @sheets.any(ink.is_wiped) }
+
 pub fn Trusses.stamp(self, pen: Pen, variety: Variety, at: Vector, width: F64) {
   sheet = @sheets[Int(variety)].canvas
   corner = -width / 2.0

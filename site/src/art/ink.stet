@@ -29,6 +29,10 @@ pub fn blank_sheet(width: F64, height: F64, resolution: F64) -> Pen {
   pen
 }
 
+// A restart of the browser's graphics wipes every canvas, and gives its pen a pointed nib again.
+// That's still there to be seen in a tab that was hidden, and needs no listener on each sheet.
+pub fn is_wiped(sheet: Pen) -> Bool { sheet.line_join != :round }
+
 pub fn round_the_nib(pen: Pen) {
   pen.line_join = :round
   pen.line_cap = :round

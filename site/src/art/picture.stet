@@ -32,6 +32,10 @@ pub fn Picture.new(pixels: Vector) -> Picture {
   }
 }
 
+pub fn Picture.is_wiped(self) -> Bool {
+  @backdrop.is_wiped() or @scenery.is_wiped() or ink.is_wiped(@border)
+}
+
 // On a visit, `game` is the visit's own.
 pub fn Picture.draw(
   edit self,

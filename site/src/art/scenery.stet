@@ -22,6 +22,10 @@ pub fn Scenery.new(pixels: Vector, take trusses: Trusses) -> Scenery {
   Scenery { trusses, resolution: ((pixels.x / 200.0).round() / 4.0).clamp(1.0, 2.5) }
 }
 
+pub fn Scenery.is_wiped(self) -> Bool {
+  @trusses.is_wiped() or @tiles.any((_, tile) => ink.is_wiped(tile))
+}
+
 // The pen has to be measuring in the canvas's own pixels, so that tiles can meet without a seam.
 pub fn Scenery.draw(edit self, pen: Pen, camera: Camera, pixels: Vector) {
   shown = camera.shown(pixels)
