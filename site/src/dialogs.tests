@@ -1,0 +1,32 @@
+// How the page's dialogs are laid out.
+import test_tabs { BoundingBox, css }
+import ./declaration { is_within }
+import ./player { open_game }
+
+with test_tabs
+
+test "a question's heading, text and buttons are clear of each other, and all in view" {
+  set_time_limit(3m)
+  tab = open_game(stage: :hall)
+  for (width, height) in [(390, 800), (667, 375), (1366, 768), (320, 568), (568, 320)] {
+    tab.resize(width, height)
+    for question in ["Start again", "Hold another election"] {
+      tab.click(question)
+      (frame, parts) =
+        (tab.bounding_box(css("dialog")), tab.bounding_boxes(css("dialog :is(h2, p, button)")))
+      expect is_within(frame, BoundingBox {
+        x: 0.0,
+        y: 0.0,
+        width: F64(width),
+        height: F64(height),
+      })
+
+      expect parts.size == 4 and parts.all(part => is_within(part, frame))
+      for (above, below) in [(0, 1), (1, 2), (1, 3)] {
+        expect parts[below].y - (parts[above].y + parts[above].height) >= 4.0
+      }
+
+      tab.click(css("dialog button:first-of-type"))
+    }
+  }
+}
