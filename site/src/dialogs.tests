@@ -30,3 +30,19 @@ test "a question's heading, text and buttons are clear of each other, and all in
     }
   }
 }
+
+test "in no dialog is one thing printed over another" {
+  set_time_limit(3m)
+  tab = open_game(stage: :hall)
+  for (width, height) in [(390, 800), (667, 375), (1366, 768)] {
+    tab.resize(width, height)
+    for opener in ["Album", "Returns", "Start again", "Hold another election"] {
+      tab.click(opener)
+      parts = tab.bounding_boxes(css("dialog :is(h2, h3, p, small, button, table, .mount)"))
+      for i, part in parts { expect not parts[..i].any(other => other.overlaps(part)) }
+      tab.click(
+        if opener is "Album" | "Returns" { "Close" } else { css("dialog button:first-of-type") }
+      )
+    }
+  }
+}
