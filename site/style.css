@@ -276,6 +276,11 @@ footer section {
   font-size: 1.15rem;
 }
 
+/* The look draws a question's text up into its heading's margin. */
+.packet [role="alertdialog"] h2 {
+  margin-bottom: 1rem;
+}
+
 /* Its height is fixed, so that the picture doesn't jump when the words change. */
 .directions {
   box-sizing: border-box;
