@@ -36,9 +36,7 @@ fn animate(canvas: HTMLCanvasElement) {
     seconds = min(now - last_frame, 250.0) / 1000.0
     last_frame = now
     play.advance(seconds)
-    if pixels_for(canvas) != picture.pixels or (picture.is_wiped() and can_draw(pen)) {
-      picture = fit(canvas)
-    }
+    if pixels_for(canvas) != picture.pixels or picture.is_wiped() { picture = fit(canvas) }
 
     // A visit can be a long way off, so the camera cuts to it and back.
     if visited != visited_stage() { camera = Camera(play.on_show, picture.pixels) }
@@ -50,11 +48,6 @@ fn animate(canvas: HTMLCanvasElement) {
     time = if is_still { 0.0 } else { now / 1000.0 }
     picture.draw(pen, play.on_show, play.visit, play.aim, play.album, camera, time)
   }
-}
-
-// A browser that can't be asked is taken to be able.
-fn can_draw(pen: CanvasRenderingContext2D) -> Bool {
-  not (pen.is_context_lost() catch _ { false })
 }
 
 fn visited_stage() -> Stage? { play.visit?.game.progress.stage }
