@@ -245,6 +245,7 @@ task keep_spare {
   await recovery.keep_spare(save_key)
 }
 
+// The claims in app.stet trust this only to take the journey further on.
 pub fn take_back(spares: Map<Text, Text>) {
   spare = Journal.from_text(spares.get(save_key) else return) else return
   read_again()
