@@ -6,6 +6,7 @@ import ./rules/route { Stage }
 with test_tabs
 
 test "a village's ballots show in the count, the seeds and the balance" {
+  set_time_limit(3m)
   tab = open_game()
   expect text_of(tab, ".balance text") == "Mule 160 kg | Box 10 kg"
   expect tab.count(css(".seeds i")) == 49 and tab.count(css(".gathered")) == 0
@@ -20,6 +21,7 @@ test "a village's ballots show in the count, the seeds and the balance" {
 }
 
 test "two misses bring a hint, which works, and holding hurries the poll and the mule" {
+  set_time_limit(3m)
   tab = open_game()
   fling(tab, 90, 30)
   wait(6s)

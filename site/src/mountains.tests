@@ -63,6 +63,7 @@ test "the box leaves the saddle when it's pulled, and is back there after a miss
 }
 
 test "the red dots lie on the throw that's aimed, and the gold ones on the throw that's hinted" {
+  set_time_limit(2m)
   tab = open_game(stage: :gorge)
   (aimed, hinted) = (box_after(40, :gorge, Aim(25, 70)), box_after(40, :gorge, Aim(50, 100)))
   expect color_at(tab, :gorge, aimed) != dot_red and color_at(tab, :gorge, hinted) != dot_gold

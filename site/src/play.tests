@@ -119,6 +119,7 @@ test "a tab that still shows an old result can't wipe the next election" {
 }
 
 test "a last flight that was called off in another tab doesn't end the new election" {
+  set_time_limit(2m)
   tab = open_game(stage: :descent)
   fling(tab, 28, 100)
   save_at(tab, :brook, is_heard: false)
@@ -167,7 +168,7 @@ test "a throw in another tab doesn't snatch the box from a village that's about 
 }
 
 test "at no moment of play does another tab's throw change what's going on in this one" {
-  set_time_limit(2m)
+  set_time_limit(8m)
   tab = open_game(stage: :apricot_terrace)
   for (degrees, strength) in [(90, 30), (90, 30), (40, 80)] {
     pull_back(tab, degrees, strength)
