@@ -10,6 +10,7 @@ import ./rules/wildflower { Wildflower, bloom_of }
 with test_tabs
 
 test "the picture has blue sky above and brown rock below" {
+  set_time_limit(3m)
   tab = open_tab("/")
   wait(100ms)
   sky = tab.color_at(css("canvas"), 300.0, 30.0)

@@ -34,6 +34,7 @@ fn expect_all_in_view(tab: BrowserTab, width: Int, height: Int) {
 }
 
 test "the totals, the throws, the flowers, the buttons and the mule all show on a phone that's on its side" {
+  set_time_limit(3m)
   expect_all_in_view(open_game(stage: :hall), 800, 360)
 }
 

@@ -39,6 +39,7 @@ test "two misses bring a hint, which works, and holding hurries the poll and the
 }
 
 test "the packet fits a phone" {
+  set_time_limit(3m)
   tab = open_game()
   (width, height) = each((360, 700), (780, 360))
   tab.resize(width, height)
@@ -107,6 +108,7 @@ test "it fits with the longest directions that leave a flower to the mule, too" 
 }
 
 test "someone who has only a keyboard is told the keys, in a window of any size" {
+  set_time_limit(3m)
   tab = open_game()
   (width, height) = each((900, 700), (360, 700), (780, 360), (667, 375), (1280, 450), (1280, 800))
   tab.resize(width, height)

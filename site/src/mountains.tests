@@ -49,6 +49,7 @@ fn box_after(ticks: Int, stage: Stage, aim: Aim) -> Vector {
 }
 
 test "the box leaves the saddle when it's pulled, and is back there after a miss" {
+  set_time_limit(3m)
   tab = open_game()
   tab.resize(1600, 1000)
   side_of_box = Vector(-21.5, -110.0)

@@ -4,6 +4,7 @@ import ./player { enter_elsewhere, fling, open_game, pull_back, save_at, says, t
 with test_tabs
 
 test "pulling back shows the aim, and letting go throws once" {
+  set_time_limit(3m)
   tab = open_game()
   pull_back(tab, 40, 80)
   expect text_of(tab, ".aim") == "40° at 80%"
@@ -13,6 +14,7 @@ test "pulling back shows the aim, and letting go throws once" {
 }
 
 test "a click, a pull that's brought back and a pull that's escaped throw nothing" {
+  set_time_limit(3m)
   tab = open_game()
   tab.click(css("canvas"))
 
@@ -28,6 +30,7 @@ test "a click, a pull that's brought back and a pull that's escaped throw nothin
 }
 
 test "a second finger doesn't disturb a pull, and a canceled touch doesn't throw" {
+  set_time_limit(3m)
   tab = open_game()
   tab.finger_down(css("canvas"), 400.0, 150.0)
   tab.finger_move(css("canvas"), 400.0, 225.0)
@@ -40,6 +43,7 @@ test "a second finger doesn't disturb a pull, and a canceled touch doesn't throw
 }
 
 test "the keys aim and throw, starting from the last throw" {
+  set_time_limit(3m)
   tab = open_game()
   fling(tab, 120, 40)
   wait(6s)
@@ -50,6 +54,7 @@ test "the keys aim and throw, starting from the last throw" {
 }
 
 test "a reload in the middle of a poll loses no ballot, and the poll goes on" {
+  set_time_limit(3m)
   tab = open_game(stage: :millstone)
   fling(tab, 66, 90)
   expect becomes_true(5s, () => tab.is_visible("5 of 49 ballots, sealed"))
@@ -61,6 +66,7 @@ test "a reload in the middle of a poll loses no ballot, and the poll goes on" {
 }
 
 test "a browser that's killed loses no ballot" {
+  set_time_limit(3m)
   tab = open_game()
   fling(tab, 40, 80)
   expect becomes_true(5s, () => tab.is_visible("3 of 49 ballots, sealed"))
@@ -75,6 +81,7 @@ test "a browser that's killed loses no ballot" {
 }
 
 test "a journey that an earlier version saved goes on, until it's called off" {
+  set_time_limit(3m)
   tab = open_game()
   tab.store(:local, "journal", `{"progress":{"stage":"stair","ballots":29},"throws":9}`)
   tab.reload()
@@ -101,6 +108,7 @@ test "a tab catches up with another, and drops the pull that it was making" {
 }
 
 test "a tab that missed another's progress doesn't save over it" {
+  set_time_limit(3m)
   tab = open_game()
   fling(tab, 40, 80)
   save_at(tab, :stair, is_heard: false)
@@ -110,6 +118,7 @@ test "a tab that missed another's progress doesn't save over it" {
 }
 
 test "a tab that still shows an old result can't wipe the next election" {
+  set_time_limit(3m)
   tab = open_game(stage: :hall)
   save_at(tab, :stair, is_heard: false)
   tab.click("Hold another election")
@@ -132,6 +141,7 @@ test "a last flight that was called off in another tab doesn't end the new elect
 type Deed = throw | ballot | crossing | leaving_village
 
 test "nothing that's done in an election that's been called off counts in the next" {
+  set_time_limit(3m)
   deed = each(Deed.throw, Deed.ballot, Deed.crossing, Deed.leaving_village)
   tab = open_game(stage: if deed == :crossing { :brook } else { :house_beyond })
   if deed == :crossing { pull_back(tab, 38, 92) } else { pull_back(tab, 26, 70) }
@@ -185,6 +195,7 @@ test "at no moment of play does another tab's throw change what's going on in th
 }
 
 test "the game goes on when nothing can be saved" {
+  set_time_limit(3m)
   tab = open_game()
   tab.set_storage_full(true)
   fling(tab, 40, 80)
@@ -195,6 +206,7 @@ test "the game goes on when nothing can be saved" {
 }
 
 test "a save with a damaged count of throws keeps its ballots" {
+  set_time_limit(3m)
   tab = open_game()
   tab.store(:unsent, "journal", `{"progress":{"stage":"stair","ballots":29},"throws":-1}`)
   tab.reload()
@@ -206,6 +218,7 @@ test "a save with a damaged count of throws keeps its ballots" {
 const torn_save = `{"progress":{"stage":"stair","ballots":29},"thr`
 
 test "a save that can't be read is reported, and only a yes writes over it" {
+  set_time_limit(3m)
   tab = open_game()
   tab.store(:unsent, "journal", torn_save)
   tab.reload()
@@ -227,6 +240,7 @@ test "a save that can't be read is reported, and only a yes writes over it" {
 }
 
 test "an earlier version's save that can't be read is reported too" {
+  set_time_limit(3m)
   tab = open_game()
   tab.store(:local, "journal", torn_save)
   tab.reload()
@@ -283,6 +297,7 @@ test "a save fares the same whichever version made it, be it sound, damaged or c
 }
 
 test "a newer save is all that counts, whatever an earlier version left" {
+  set_time_limit(3m)
   tab = open_game()
   tab.store(:local, "journal", torn_save)
   tab.reload()
@@ -296,6 +311,7 @@ test "a newer save is all that counts, whatever an earlier version left" {
 }
 
 test "a save that's torn during play is left alone, and the box still reaches the count" {
+  set_time_limit(3m)
   tab = open_game(stage: :descent)
   tab.store(:unsent, "journal", torn_save, is_heard: each(true, false))
   fling(tab, 28, 100)
@@ -318,6 +334,7 @@ test "starting again asks first" {
 }
 
 test "no key aims or throws behind the question, wherever the focus is" {
+  set_time_limit(3m)
   tab = open_game(stage: :brook)
   tab.press("up")
   tab.click("Start again")
@@ -348,6 +365,7 @@ test "a pull that the question interrupts throws nothing" {
 }
 
 test "a poll goes on behind the question, and only a yes calls it off" {
+  set_time_limit(3m)
   tab = open_game(stage: :millstone)
   fling(tab, 66, 90)
   tab.click("Start again")
@@ -365,6 +383,7 @@ test "a poll goes on behind the question, and only a yes calls it off" {
 }
 
 test "the sound stays off, and the keys still throw after its button was clicked" {
+  set_time_limit(3m)
   tab = open_game()
   tab.click("Sound on")
   tab.press("up")

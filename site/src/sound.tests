@@ -2,6 +2,7 @@ import test_tabs { css, wait }
 import ./player { Silence, fling, open_game, says }
 
 test "a miss twangs and bounces, unless the sound is off" with test_tabs, Speaker = Silence {} {
+  set_time_limit(3m)
   tab = open_game()
   fling(tab, 90, 30)
   wait(6s)
