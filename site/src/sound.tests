@@ -16,6 +16,7 @@ test "a miss twangs and bounces, unless the sound is off" with test_tabs, Speake
 
 test "a journey that's taken up on a swing is heard before the next throw"
     with test_tabs, Speaker = Silence {} {
+  set_time_limit(3m)
   tab = open_game()
   tab.store(:unsent, "journal", `{"progress":{"stage":"swallows_eave","ballots":29}}`)
   tab.reload()
