@@ -124,11 +124,20 @@ class Browser:
         self.run(f"""[...document.querySelectorAll('button')]
             .find(button => (button.ariaLabel ?? button.textContent) == {label!r}).click()""")
 
-    def fling(self, degrees, strength):
+    def mouse(self, kind, point, button):
+        self.call("Input.dispatchMouseEvent",
+                  type=kind, x=point[0], y=point[1], button=button, clickCount=1)
+
+    def pull_back(self, degrees, strength, button):
+        """Returns where the mouse ends up."""
         angle, length = math.radians(degrees), 1.5 * strength
-        start, end = (400, 220), (400 - length * math.cos(angle), 220 + length * math.sin(angle))
-        for kind, (x, y) in [("mousePressed", start), ("mouseMoved", end), ("mouseReleased", end)]:
-            self.call("Input.dispatchMouseEvent", type=kind, x=x, y=y, button="left", clickCount=1)
+        end = (400 - length * math.cos(angle), 220 + length * math.sin(angle))
+        self.mouse("mousePressed", (400, 220), button)
+        self.mouse("mouseMoved", end, button)
+        return end
+
+    def fling(self, degrees, strength):
+        self.mouse("mouseReleased", self.pull_back(degrees, strength, "left"), "left")
 
     def standing(self):
         """The stage, the ballots and the flowers, as the page gives them."""

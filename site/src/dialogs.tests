@@ -1,7 +1,7 @@
-// How the page's dialogs are laid out.
+// How the page's dialogs are laid out, and shut.
 import test_tabs { BoundingBox, css }
 import ./declaration { is_within }
-import ./player { open_game }
+import ./player { open_game, text_of }
 
 with test_tabs
 
@@ -44,5 +44,32 @@ test "in no dialog is one thing printed over another" {
         if opener is "Album" | "Returns" { "Close" } else { css("dialog button:first-of-type") }
       )
     }
+  }
+}
+
+test "a click outside the returns or the album shuts it, and doesn't reach the button behind" {
+  set_time_limit(3m)
+  tab = open_game()
+  tab.store(
+    :unsent,
+    "journal",
+    `{"progress":{"stage":"hall","ballots":49},"throws":15,"winner":"blue_poppy"}`,
+  )
+  tab.reload()
+  tab.resize(1366, 768)
+  button = tab.bounding_box("Start again")
+  for opener in ["Returns", "Album"] {
+    tab.click(opener)
+    sheet = tab.bounding_box(css("dialog"))
+    expect not sheet.overlaps(button)
+    tab.point_at(
+      css("dialog"),
+      button.x + button.width / 2.0 - sheet.x,
+      button.y + button.height / 2.0 - sheet.y,
+    )
+    tab.pointer_down()
+    tab.pointer_up()
+    expect tab.count(css("dialog")) == 0
+    expect text_of(tab, ".throws, .winner") == "15 throws | Blue Poppy 25"
   }
 }

@@ -156,3 +156,49 @@ test "a throw that passes a waiting village is a miss, and the page says why" {
   expect becomes_true(10s, () => says(tab, "A miss"))
   expect not says(tab, "yet to vote")
 }
+
+// Makes a throw that misses at Apricot Terrace, and gives what was said of it.
+fn miss(tab: BrowserTab) -> Text {
+  fling(tab, 90, 30)
+  expect becomes_true(10s, () => says(tab, "A miss"))
+  said = text_of(tab, ".directions p")
+  expect becomes_true(5s, () => says(tab, "Drag back"))
+  said
+}
+
+test "three consolations take turns, and a reload keeps the throws but forgets the misses" {
+  set_time_limit(3m)
+  tab = open_game()
+  expect miss(tab) == "A miss. Nobody is hurt, and the seal has held."
+  expect miss(tab) == "A miss. The mule has no comment."
+  expect miss(tab) == "A miss. The mule goes on chewing."
+  expect miss(tab) == "A miss. Nobody is hurt, and the seal has held."
+
+  tab.reload()
+  expect text_of(tab, ".throws") == "4 throws"
+  for _ in 0..2 {
+    expect not says(tab, "gold dots")
+    _ = miss(tab)
+  }
+
+  expect says(tab, "Follow the gold dots: 40° at 80%.")
+}
+
+test "a swing's gold dots are spoken of after a miss, until a reload" {
+  set_time_limit(3m)
+  tab = open_game()
+  tab.store(:unsent, "journal", `{"progress":{"stage":"swallows_eave","ballots":21},"throws":6}`)
+  tab.reload()
+  fling(tab, 33, 74)
+  expect becomes_true(20s, () => says(tab, "Press to let go"))
+  tab.press("space")
+  expect becomes_true(10s, () => says(tab, "Both ways are open"))
+  fling(tab, 33, 74)
+  expect becomes_true(10s, () => says(tab, "Press to let go"))
+  expect text_of(tab, ".directions p") == "Press to let go while the dots are gold."
+
+  tab.reload()
+  expect text_of(tab, ".directions p")
+    == "Everyone here has voted. Press to let go as the mule swings up toward the far ledge."
+  expect text_of(tab, ".throws, .contents h3") == "8 throws | 29 of 49 ballots, sealed"
+}

@@ -405,3 +405,54 @@ test "random clicks, keys and reloads break nothing" {
   set_time_limit(2m)
   open_game(stage: :swallows_eave).run_random_steps(30)
 }
+
+test "a key that's pressed with Ctrl, Alt or Meta does nothing, and a held Space only aims" {
+  set_time_limit(2m)
+  tab = open_game()
+  for key in ["ctrl+up", "alt+up", "meta+up"] {
+    tab.press(key)
+    expect text_of(tab, ".throws, .aim") == "0 throws"
+  }
+
+  tab.key_down("space")
+  for _ in 0..3 { tab.key_repeat("space") }
+  expect text_of(tab, ".throws, .aim") == "0 throws | 45° at 80%"
+  tab.key_up("space")
+  tab.press("space")
+  expect text_of(tab, ".throws, .aim") == "1 throw"
+}
+
+test "the keys stop at the limits of an aim, and Escape forgets it" {
+  set_time_limit(5m)
+  tab = open_game()
+  tab.set_frame_rate(1)
+  for (key, presses, aim) in [
+    ("down", 50, "0° at 80%"),
+    ("left", 40, "0° at 20%"),
+    ("up", 190, "180° at 20%"),
+    ("right", 50, "180° at 100%"),
+  ] {
+    for _ in 0..presses { tab.press(key) }
+    expect text_of(tab, ".aim") == aim
+  }
+
+  tab.press("escape")
+  tab.press("up")
+  expect text_of(tab, ".throws, .aim") == "0 throws | 46° at 80%"
+}
+
+test "a pull of the same length is stronger in a narrower window" {
+  set_time_limit(2m)
+  tab = open_game()
+  for (width, height, aim) in [
+    (320, 568, "90° at 75%"), (390, 800, "90° at 63%"), (1366, 768, "90° at 40%"),
+  ] {
+    tab.resize(width, height)
+    tab.point_at(css("canvas"), 150.0, 100.0)
+    tab.pointer_down()
+    tab.point_at(css("canvas"), 150.0, 160.0)
+    expect text_of(tab, ".aim") == aim
+    tab.press("escape")
+    tab.pointer_up()
+  }
+}

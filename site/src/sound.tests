@@ -1,5 +1,5 @@
 import test_tabs { css, wait }
-import ./player { Silence, fling, open_game, says }
+import ./player { Silence, fling, open_game, open_old_save, says, text_of }
 
 test "a miss twangs and bounces, unless the sound is off" with test_tabs, Speaker = Silence {} {
   set_time_limit(3m)
@@ -58,4 +58,16 @@ test "a flower chimes as it's won" with test_tabs, Speaker = Silence {} {
   wait(1s)
   expect Speaker.play.calls.map(call => call.args.tone.from_pitch)
     == [110.0, 1046.5, 1318.5, 1568.0, 784.0, 1180.0]
+}
+
+test "the sound's switch is shared between tabs, and outlasts starting again" with test_tabs {
+  set_time_limit(2m)
+  (first, second) = (open_old_save(), open_game())
+  second.click("Sound on")
+  expect first.is_visible("Sound off")
+  first.click("Start again")
+  first.click("Call a new election")
+  first.reload()
+  expect text_of(first, ".throws, footer h2") == "0 throws | Apricot Terrace"
+  expect first.is_visible("Sound off")
 }
