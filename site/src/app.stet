@@ -4,6 +4,7 @@ import ./album_page { AlbumPage }
 import ./arrival
 import ./collection
 import ./declaration { Declaration }
+import ./journey
 import ./label { Label }
 import ./lot { FairLot, Lot }
 import ./mountains { Mountains }
@@ -15,20 +16,20 @@ import ./sound { Speaker, WebAudio }
 with Lot = FairLot {}
 with Speaker = WebAudio {}
 
-// The saved journey is wiped only on the player's yes. All that's played goes through `play.save`,
-// where only a call for another election sets it back or takes its result, and that needs a yes
-// too. The album is only added to.
-claim before play.start_again() { dialog.confirm returned true }
+// The saved journey is wiped only on the player's yes. All that's played goes through
+// `journey.enter`, where only a call for another election sets it back or takes its result, and
+// that needs a yes too. The album is only added to.
+claim before journey.wipe() { dialog.confirm returned true }
 
-claim before play.save(entry) {
+claim before journey.enter(entry) {
   entry is not :another_election or dialog.confirm returned true
 }
 
 claim never uses Storage.set except [
-  play.start_again,
-  play.save,
-  play.save_again,
-  play.take_back,
+  journey.wipe,
+  journey.enter,
+  journey.save_again,
+  journey.take_back,
   collection.save,
   collection.take_back,
   recovery.has_room_for,
@@ -36,12 +37,15 @@ claim never uses Storage.set except [
   sound.switch,
 ]
 
-// Neither is written until whatever a crash took from them has been put back.
-claim before play.start_again() { recovery.is_over returned true }
-claim before play.save(_) { recovery.is_over returned true }
-claim before play.save_again() { recovery.is_over returned true }
+// A tab enters nothing without first finding that it's up to date.
+claim before journey.enter(_) { journey.is_still_at returned true }
+
+// Neither save is written until whatever a crash took from them has been put back.
+claim before journey.wipe() { recovery.is_over returned true }
+claim before journey.enter(_) { recovery.is_over returned true }
+claim before journey.save_again() { recovery.is_over returned true }
 claim before collection.save(_) { recovery.is_over returned true }
-claim before play.take_back(_) { recovery.read_spares returned some(_) }
+claim before journey.take_back(_) { recovery.read_spares returned some(_) }
 claim before collection.take_back(_) { recovery.read_spares returned some(_) }
 
 // The lot is the only thing that's left to chance, so no voter is given a choice to reveal. Nothing
@@ -59,7 +63,7 @@ view Page() {
     on.keyup={play.key_up(event)}
   >
     <header>
-      <p class="throws">{play.journal.throws.with_noun("throw", "throws")}</p>
+      <p class="throws">{journey.journal.throws.with_noun("throw", "throws")}</p>
       <h1>"The Weight " <i>"of the"</i> " Vote"</h1>
       <Buttons/>
     </header>
@@ -69,7 +73,7 @@ view Page() {
       <Reports/>
       if play.on_show.is_delivered() {
         // A tab that was frozen can go straight from one election's result to the next's.
-        <div on.keydown={play.keep_space(event)}><Declaration key={play.journal}/></div>
+        <div on.keydown={play.keep_space(event)}><Declaration key={journey.journal}/></div>
       }
     </div>
     <Label/>
@@ -80,7 +84,7 @@ view Page() {
 
 view Reports() {
   <div class="reports">
-    if play.is_save_unreadable {
+    if journey.is_unreadable {
       <p class="unreadable" role="alert">
         "The saved journey can’t be read, and has been left as it is. This one won’t be saved unless you choose “Start again”."
       </p>

@@ -9,9 +9,9 @@ var settles_at: F64? = 0.0
 var pressed_at = 0.0
 
 task settle {
-  restart on play.game.is_delivered()
+  restart on play.election.is_delivered()
 
-  if not play.game.is_delivered() {
+  if not play.election.is_delivered() {
     @settles_at = none
   } else if @settles_at is none {
     shown_at = await Window.next_frame()

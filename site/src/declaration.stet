@@ -1,5 +1,6 @@
 // The notice that's posted at the hall when the count is done.
 import ./arrival
+import ./journey
 import ./play
 import ./returns_sheet { ReturnsSheet }
 import ./rules/count { Flower }
@@ -12,8 +13,8 @@ pub view Declaration() {
   // It goes with the notice, so the next election's returns begin shut.
   var is_sheet_open = false
 
-  winner = play.journal.declared_winner() else return
-  votes = count.totals(play.game.progress) else return
+  winner = journey.journal.declared_winner() else return
+  votes = count.totals(play.election.progress) else return
 
   <section class="declaration" aria-label="The result">
     <h3>"For the district’s flower"</h3>
@@ -31,7 +32,7 @@ pub view Declaration() {
     <p>"It could have been anyone’s, and nobody will ever know whose."</p>
     <p class="record">
       <span class="score">
-        "Delivered in {play.journal.throws.with_noun("throw", "throws")}. It can be done in {fewest_throws}."
+        "Delivered in {journey.journal.throws.with_noun("throw", "throws")}. It can be done in {fewest_throws}."
       </span>
       " "
       <b class="picked">{play.album.label()}</b>

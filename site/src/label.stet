@@ -7,7 +7,7 @@ live progress = play.on_show.progress
 
 live directions = match play.visit {
   some(visit) => words.directions_on_visit(visit, play.album)
-  none => words.directions(play.game)
+  none => words.directions(play.election)
 }
 
 pub view Label() {

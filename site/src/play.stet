@@ -1,60 +1,31 @@
 // The state of the game that's being played, and what a player can do to it.
-import storage
 import widgets/dialog
 import ./collection
 import ./cues { cue_between, cue_on_visit }
+import ./journey
 import ./lot { Lot }
-import ./recovery { retry_interval }
+import ./recovery
 import ./rules/aim { Aim }
-import ./rules/journal { Entry, Journal }
+import ./rules/journal { Journal }
 import ./rules/outing { Outing }
 import ./rules/pair { tick_seconds }
+import ./rules/progress { Progress }
 import ./rules/route { Stage }
 import ./rules/vector { Vector }
 import ./sound { Speaker }
 
-const save_key = "journal"
-
 data Drag { pointer: Int, origin: Vector }
 
-// Earlier versions saved in `:local`. That save counts while there's no newer one, and is only
-// read.
-live earlier_save = storage.slot(
-  save_key,
-  Journal(),
-  from_text: Journal.from_text,
-  area: :local,
-  on.outside_change: catch_up(),
-)
-
-// Only `:unsent` outlasts a crash of the browser.
-live saved = storage.slot(
-  save_key,
-  @earlier_save.value,
-  from_text: Journal.from_text,
-  area: :unsent,
-  on.outside_change: catch_up(),
-)
-
-// The journal as this tab last knew it. A save that can't be read is left as it is, and the journey
-// goes on in this copy.
-var in_memory = @saved.value
-
-pub live is_save_unreadable =
-  @saved.is_unreadable or (@saved.found is none and @earlier_save.is_unreadable)
-
-pub live journal = if @is_save_unreadable { @in_memory } else { @saved.value }
-
-var outing = Outing(@journal.progress)
-pub live game = @outing.election
+var outing = Outing(journey.journal.progress)
+pub live election = @outing.election
 pub live visit = @outing.visit
 pub live on_show = @outing.on_show()
 
 // The election that's played is always the one that's kept.
-tested claim @game.progress == @journal.progress
+tested claim @election.progress == journey.journal.progress
 
 // A journey from before there was an album opens the stages behind it.
-pub live album = collection.album.at(@game.progress.stage)
+pub live album = collection.album.at(@election.progress.stage)
 pub var is_album_open = false
 
 // What "Hold another election" last asked about, until the journey moves on.
@@ -70,25 +41,27 @@ var drag: Drag? = none
 var is_hurrying = false
 var unspent_seconds = 0.0
 
-// Play goes on undisturbed unless another tab has changed the stage or the ballots.
-fn catch_up() {
-  if @journal.progress == @in_memory.progress { @in_memory = @journal } else { resume() }
+// Play goes on undisturbed unless another tab, or the return of what a crash took, has changed the
+// stage or the ballots.
+task catch_up {
+  restart on journey.journal.progress
+
+  if journey.journal.progress != @election.progress { resume() }
 }
 
 fn resume() {
-  @in_memory = @journal
   @result_in_question = none
-  @outing.take_up(@journal.progress)
+  @outing.take_up(journey.journal.progress)
   if @visit is none { relax() }
 }
 
 // Such a journey's stages are soon saved, even if it isn't played.
 task save_stages_behind {
-  restart on @game.progress.stage
+  restart on @election.progress.stage
 
   await sleep(3s)
   await recovery.wait()
-  collection.save(@game.progress.stage)
+  collection.save(journey.journal.progress.stage)
 }
 
 pub fn open_album() {
@@ -100,7 +73,7 @@ pub fn close_album() {
   @is_album_open = false
 
   // The album has shown any report of damage, so that can go.
-  if recovery.is_over() { collection.save(@game.progress.stage) }
+  if recovery.is_over() { collection.save(journey.journal.progress.stage) }
   collection.dismiss_report()
 }
 
@@ -118,7 +91,7 @@ pub action begin_visit(stage: Stage) {
 pub fn end_visit() {
   @outing.end_visit()
   relax()
-  read_again()
+  journey.read_again()
   Window.focus("mountains")
 }
 
@@ -139,13 +112,8 @@ pub action ask_to_start_again() {
 }
 
 fn start_again() {
-  collection.save(@game.progress.stage)
-
-  // The slot may already show a new journal in place of an unreadable one, and then `set` would
-  // write nothing.
-  if @is_save_unreadable { _ = Storage.set(:unsent, save_key, none) }
-  @saved.set(Journal())
-  @in_memory = Journal()
+  collection.save(journey.journal.progress.stage)
+  journey.wipe()
   @outing.end_visit()
   resume()
 }
@@ -153,7 +121,7 @@ fn start_again() {
 pub action ask_to_hold_another_election() {
   skip if running
 
-  @result_in_question = @journal
+  @result_in_question = journey.journal
   if await dialog.confirm(
     "Hold another election?",
     detail: "This result will be gone, and the mule will set out with an empty box. The album is kept.",
@@ -164,14 +132,14 @@ pub action ask_to_hold_another_election() {
     await recovery.wait()
 
     // The yes isn't about an election that another tab has begun since, even one that's over.
-    read_again()
-    if @result_in_question == @journal { hold_another_election() }
+    journey.read_again()
+    if @result_in_question == journey.journal { hold_another_election() }
   }
 }
 
 fn hold_another_election() {
-  collection.save(@game.progress.stage)
-  save(:another_election)
+  collection.save(journey.journal.progress.stage)
+  if @visit is none and journey.is_still_at(Progress(:hall)) { journey.enter(:another_election) }
   resume()
 }
 
@@ -188,76 +156,33 @@ fn tick() {
   earlier = copy @outing
   (before, known) = (earlier.on_show(), earlier.election.progress)
   won = @outing.tick()
-  if won is not none or @game.progress != known {
+  if won is not none or @election.progress != known {
     // Nothing is won until it can be saved, so play stands still just short of that.
     if not recovery.is_over() {
       @outing = earlier
       return
     }
 
-    if won is not none or @game.progress.stage != known.stage {
-      collection.save(@game.progress.stage, won: won)
+    if won is not none or @election.progress.stage != known.stage {
+      collection.save(@election.progress.stage, won: won)
     }
 
-    if @game.progress != known { save_progress() }
+    if @election.progress != known { save_progress(known) }
   }
 
   if won is not none { sound.play(:flower) }
-  cue = if @visit is some(visit) { cue_on_visit(before, visit) } else { cue_between(before, @game) }
+  cue = if @visit is some(visit) {
+    cue_on_visit(before, visit)
+  } else {
+    cue_between(before, @election)
+  }
+
   if cue is some(heard) { sound.play(heard) }
 }
 
-fn save_progress() { save(:advance(@game.progress, Lot.draw())) }
-
-// The claims in app.stet trust this to change the save only by `Journal.enter`.
-fn save(entry: Entry) {
-  // Nothing is entered during a visit, so it can't change the throws or the result.
-  if @visit is not none { return }
-
-  known = copy @journal.progress
-  read_again()
-
-  // If this tab has only now caught up, the entry is out of date, and may be from another election.
-  if @journal.progress != known { return }
-  @in_memory.enter(entry)
-  if not @is_save_unreadable { @saved.change(it => it.enter(entry)) }
-}
-
-task save_once_there_is_room {
-  run while @saved.has_failed
-
-  await recovery.wait()
-  loop {
-    await sleep(retry_interval)
-    save_again()
-  }
-}
-
-// The slot still has what it couldn't write, and won't write that over another tab's save.
-fn save_again() {
-  @saved.change(_ => {})
-}
-
-task keep_spare {
-  run while recovery.has_read_spares and not @saved.has_failed
-  restart on @saved.found
-
-  await recovery.keep_spare(save_key)
-}
-
-// The claims in app.stet trust this only to take the journey further on.
-pub fn take_back(spares: Map<Text, Text>) {
-  spare = Journal.from_text(spares.get(save_key) else return) else return
-  read_again()
-  if @is_save_unreadable or not @journal.progress.is_behind(spare.progress) { return }
-  @saved.set(spare)
-  resume()
-}
-
-// A tab that was frozen may not have heard of another's save.
-fn read_again() {
-  @earlier_save.read_again()
-  @saved.read_again()
+fn save_progress(known: Progress) {
+  if not journey.is_still_at(known) { return resume() }
+  journey.enter(:advance(@election.progress, Lot.draw()))
 }
 
 // Flights are slowed a little so that they can be enjoyed, and a swing can't be hurried.
@@ -277,13 +202,14 @@ fn throw() {
   relax()
 }
 
-// A throw isn't counted if it turns out to have been made from an older save.
+// A throw isn't counted if it turns out to have been made from an older save. Nor is it if a visit
+// has begun during the wait, since a visit leaves the count alone.
 action count_throw() {
   overlap if running
 
-  made_at = copy @game.progress
+  made_at = copy @election.progress
   await recovery.wait()
-  if @game.progress == made_at { save(:throw) }
+  if @visit is none and journey.is_still_at(made_at) { journey.enter(:throw) }
 }
 
 // Drops whatever the player was in the middle of.

@@ -4,7 +4,7 @@
 // Stet can't put a save back if storage is full, or if the browser's database is very slow. It
 // doesn't say so either, so each save has a spare among the page's files.
 import ./collection
-import ./play
+import ./journey
 
 // How often storage is tried again, since a browser doesn't say when it's ready or has room.
 pub const retry_interval = 1s
@@ -31,7 +31,7 @@ task recover {
     if await read_spares() is some(spares) {
       // Otherwise a spare that differs is the older, since it's written after its save.
       if @has_waited or Clock.monotonic() - began > doubtful_delay or not has_room_for(spares) {
-        play.take_back(spares)
+        journey.take_back(spares)
         collection.take_back(spares)
       }
 

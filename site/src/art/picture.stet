@@ -36,11 +36,11 @@ pub fn Picture.is_wiped(self) -> Bool {
   @backdrop.is_wiped() or @scenery.is_wiped() or ink.is_wiped(@border)
 }
 
-// On a visit, `game` is the visit's own.
+// `on_show` is the election, or the visit's own game if there's a visit.
 pub fn Picture.draw(
   edit self,
   pen: Pen,
-  game: Game,
+  on_show: Game,
   visit: Visit?,
   aim: Aim?,
   album: Album,
@@ -50,31 +50,31 @@ pub fn Picture.draw(
   ink.round_the_nib(pen)
   @backdrop.draw(pen, camera, seconds)
   @scenery.draw(pen, camera, @pixels)
-  if Spyglass.during(game, camera, @pixels) is some(lens) { lens.draw(pen) }
+  if Spyglass.during(on_show, camera, @pixels) is some(lens) { lens.draw(pen) }
   ink.placed(pen, camera.to_screen(Vector {}, @pixels), () => {
-    blooms.draw(pen, game, album)
-    guides.draw(pen, game, aim, hints_for(game, visit, album), seconds)
+    blooms.draw(pen, on_show, album)
+    guides.draw(pen, on_show, aim, hints_for(on_show, visit, album), seconds)
     load.draw_pair(
       pen,
-      pose_of(game, aim),
-      game.progress.ballots,
+      pose_of(on_show, aim),
+      on_show.progress.ballots,
       seconds,
       is_practice: visit is not none,
     )
-    voters.draw(pen, game, camera.shown(@pixels), is_visit: visit is not none)
-    petals.draw(pen, game, camera.shown(@pixels), seconds)
+    voters.draw(pen, on_show, camera.shown(@pixels), is_visit: visit is not none)
+    petals.draw(pen, on_show, camera.shown(@pixels), seconds)
   }, size: camera.scale(@pixels))
 
   pen.draw_image(@border.canvas, 0, 0)
 }
 
-fn hints_for(game: Game, visit: Visit?, album: Album) -> Hints {
-  visiting = visit else return Hints { passage: game.hint() }
+fn hints_for(on_show: Game, visit: Visit?, album: Album) -> Hints {
+  visiting = visit else return Hints { passage: on_show.hint() }
   Hints { passage: visiting.hint(), flower: visiting.flower_hint(album) }
 }
 
 // While the box is pulled back, its rope has no slack.
-fn pose_of(game: Game, aim: Aim?) -> Pair {
-  pull = aim else return game.pose()
-  Pair { ..Pair.flung_from(game.course().stand, pull), rope: 0.0 }
+fn pose_of(on_show: Game, aim: Aim?) -> Pair {
+  pull = aim else return on_show.pose()
+  Pair { ..Pair.flung_from(on_show.course().stand, pull), rope: 0.0 }
 }
