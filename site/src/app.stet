@@ -3,12 +3,15 @@ import widgets/dialog
 import ./album_page { AlbumPage }
 import ./arrival
 import ./collection
+import ./controls
 import ./declaration { Declaration }
+import ./grip
 import ./journey
 import ./label { Label }
 import ./lot { FairLot, Lot }
 import ./mountains { Mountains }
 import ./play
+import ./questions
 import ./recovery
 import ./rules/journal { Journal }
 import ./sound { Speaker, WebAudio }
@@ -59,8 +62,8 @@ view Page() {
   <main
     class="packet light"
     on.pointerdown={arrival.note_press(event)}
-    on.keydown={play.key_down(event)}
-    on.keyup={play.key_up(event)}
+    on.keydown={controls.key_down(event)}
+    on.keyup={controls.key_up(event)}
   >
     <header>
       <p class="throws">{journey.journal.throws.with_noun("throw", "throws")}</p>
@@ -69,11 +72,11 @@ view Page() {
     </header>
     <div class="plate">
       <Mountains/>
-      if play.aim is some(aim) { <output class="aim">{aim.label()}</output> }
+      if grip.aim is some(aim) { <output class="aim">{aim.label()}</output> }
       <Reports/>
       if play.on_show.is_delivered() {
         // A tab that was frozen can go straight from one election's result to the next's.
-        <div on.keydown={play.keep_space(event)}><Declaration key={journey.journal}/></div>
+        <div on.keydown={controls.keep_space(event)}><Declaration key={journey.journal}/></div>
       }
     </div>
     <Label/>
@@ -96,11 +99,11 @@ view Reports() {
 }
 
 view Buttons() {
-  <div class="buttons" on.keydown={play.keep_space(event)}>
+  <div class="buttons" on.keydown={controls.keep_space(event)}>
     <button on.click={play.open_album()}>"Album"</button>
     <button on.click={sound.toggle()}>
       if sound.is_on { "Sound on" } else { "Sound off" }
     </button>
-    <button on.click={play.ask_to_start_again()}>"Start again"</button>
+    <button on.click={questions.ask_to_start_again()}>"Start again"</button>
   </div>
 }

@@ -87,3 +87,8 @@ test "the missing flowers are won on visits by the keys, and outlast another ele
   expect in_album(tab, ".count, .flourish") == "14 of 14 flowers | ❦ Every flower of the district ❦"
   expect open_stages(tab) == 15
 }
+
+test "random clicks, keys and reloads break nothing" {
+  set_time_limit(2m)
+  open_game(stage: :swallows_eave).run_random_steps(30)
+}

@@ -2,6 +2,7 @@
 import ./arrival
 import ./journey
 import ./play
+import ./questions
 import ./returns_sheet { ReturnsSheet }
 import ./rules/count { Flower }
 import ./rules/route { Stage }
@@ -43,7 +44,7 @@ pub view Declaration() {
       </button>
       <button
         class="primary"
-        on.click={if arrival.is_meant(event) { play.ask_to_hold_another_election() }}
+        on.click={if arrival.is_meant(event) { questions.ask_to_hold_another_election() }}
       >
         "Hold another election"
       </button>

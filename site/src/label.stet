@@ -1,4 +1,5 @@
 // The label at the foot of the packet: its weight, its directions and its contents.
+import ./controls
 import ./play
 import ./rules/route { Stage, box_kg, electorate, mule_kg }
 import ./words
@@ -64,7 +65,7 @@ view Contents() {
 }
 
 view WayBack() {
-  <section class="way-back" on.keydown={play.keep_space(event)}>
+  <section class="way-back" on.keydown={controls.keep_space(event)}>
     <h3>"Visiting, with a practice box"</h3>
     <button class="primary" on.click={play.end_visit()}>"Back to the election"</button>
   </section>

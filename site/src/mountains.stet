@@ -2,6 +2,9 @@
 import browser
 import ./art/picture { Picture }
 import ./camera { Camera }
+import ./clock
+import ./controls
+import ./grip
 import ./play
 import ./rules/route { Stage }
 import ./rules/vector { Vector }
@@ -15,10 +18,10 @@ pub view Mountains() {
     tabindex="0"
     role="application"
     aria-label="A mule and a {if play.visit is none { "ballot" } else { "practice" }} box in the mountains. Aim with the arrow keys, and throw with Space."
-    on.pointerdown={play.press(event)}
-    on.pointermove={play.pull(event)}
-    on.pointerup={play.lift(event)}
-    on.pointercancel={play.relax()}
+    on.pointerdown={controls.press(event)}
+    on.pointermove={grip.pull(event)}
+    on.pointerup={controls.lift(event)}
+    on.pointercancel={grip.relax()}
     on.mount={await animate(element)}
   ></canvas>
 }
@@ -35,7 +38,7 @@ fn animate(canvas: HTMLCanvasElement) {
     // A hidden tab gets no frames, so a long gap counts as a short one.
     seconds = min(now - last_frame, 250.0) / 1000.0
     last_frame = now
-    play.advance(seconds)
+    clock.advance(seconds)
     if pixels_for(canvas) != picture.pixels or picture.is_wiped() { picture = fit(canvas) }
 
     // A visit can be a long way off, so the camera cuts to it and back.
@@ -46,7 +49,7 @@ fn animate(canvas: HTMLCanvasElement) {
     // For someone who has asked for less motion, nothing moves except the game itself.
     is_still = Window.matches_media("(prefers-reduced-motion: reduce)")
     time = if is_still { 0.0 } else { now / 1000.0 }
-    picture.draw(pen, play.on_show, play.visit, play.aim, play.album, camera, time)
+    picture.draw(pen, play.on_show, play.visit, grip.aim, play.album, camera, time)
   }
 }
 
