@@ -1,6 +1,6 @@
-// The state of the game that's being played, and what a player can do to it.
+// The election and any visit, as they're being played, and when each deed is saved.
 import ./collection
-import ./cues { cue_between, cue_on_visit }
+import ./cues { cues_for_tick }
 import ./grip
 import ./journey
 import ./lot { Lot }
@@ -9,6 +9,7 @@ import ./rules/aim { Aim }
 import ./rules/outing { Outing }
 import ./rules/progress { Progress }
 import ./rules/route { Stage }
+import ./rules/wildflower { Wildflower }
 import ./sound
 
 var outing = Outing(journey.journal.progress)
@@ -93,31 +94,25 @@ pub fn hold_another_election() {
 }
 
 pub fn tick() {
-  earlier = copy @outing
-  (before, known) = (earlier.on_show(), earlier.election.progress)
-  won = @outing.tick()
-  if won is not none or @election.progress != known {
-    // Nothing is won until it can be saved, so play stands still just short of that.
-    if not recovery.is_over() {
-      @outing = earlier
-      return
-    }
+  var next = copy @outing
+  won = next.tick()
+  has_gained = won is not none or next.election.progress != @election.progress
 
-    if won is not none or @election.progress.stage != known.stage {
-      collection.save(@election.progress.stage, won: won)
-    }
+  // Nothing is gained until it can be saved, so play stands still just short of that.
+  if has_gained and not recovery.is_over() { return }
 
-    if @election.progress != known { save_progress(known) }
+  before = replace(edit @outing, next)
+  if has_gained { save_gains(before.election.progress, won) }
+  for cue in cues_for_tick(before, @outing, won) { sound.play(cue) }
+}
+
+// `known` is how far the election had got before this tick.
+fn save_gains(known: Progress, won: Wildflower?) {
+  if won is not none or @election.progress.stage != known.stage {
+    collection.save(@election.progress.stage, won: won)
   }
 
-  if won is not none { sound.play(:flower) }
-  cue = if @visit is some(visit) {
-    cue_on_visit(before, visit)
-  } else {
-    cue_between(before, @election)
-  }
-
-  if cue is some(heard) { sound.play(heard) }
+  if @election.progress != known { save_progress(known) }
 }
 
 fn save_progress(known: Progress) {
