@@ -44,10 +44,10 @@ claim never uses Storage.set except [
 claim before journey.enter(_) { journey.is_still_at returned true }
 
 // Neither save is written until whatever a crash took from them has been put back.
-claim before journey.wipe() { recovery.is_over returned true }
-claim before journey.enter(_) { recovery.is_over returned true }
-claim before journey.save_again() { recovery.is_over returned true }
-claim before collection.save(_) { recovery.is_over returned true }
+claim before journey.wipe() { recovery.may_save returned true }
+claim before journey.enter(_) { recovery.may_save returned true }
+claim before journey.save_again() { recovery.may_save returned true }
+claim before collection.save(_) { recovery.may_save returned true }
 claim before journey.take_back(_) { recovery.read_spares returned some(_) }
 claim before collection.take_back(_) { recovery.read_spares returned some(_) }
 

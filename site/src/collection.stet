@@ -39,7 +39,7 @@ fn stored() -> Album? { json.try_decode<Album>(try Storage.get(:unsent, save_key
 task save_once_there_is_room {
   run while @saved.has_failed
 
-  await recovery.wait()
+  await recovery.wait_to_save()
   loop {
     await sleep(retry_interval)
     save(:apricot_terrace)  // This adds nothing.

@@ -76,7 +76,7 @@ pub fn take_back(spares: Map<Text, Text>) {
 task save_once_there_is_room {
   run while @saved.has_failed
 
-  await recovery.wait()
+  await recovery.wait_to_save()
   loop {
     await sleep(retry_interval)
     save_again()

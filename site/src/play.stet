@@ -45,8 +45,15 @@ task save_stages_behind {
   restart on @election.progress.stage
 
   await sleep(3s)
-  await recovery.wait()
+  await recovery.wait_to_save()
   collection.save(journey.journal.progress.stage)
+}
+
+task recover {
+  await recovery.recover(spares => {
+    journey.take_back(spares)
+    collection.take_back(spares)
+  })
 }
 
 pub fn open_album() {
@@ -58,7 +65,7 @@ pub fn close_album() {
   @is_album_open = false
 
   // The album has shown any report of damage, so that can go.
-  if recovery.is_over() { collection.save(journey.journal.progress.stage) }
+  if recovery.may_save() { collection.save(journey.journal.progress.stage) }
   collection.dismiss_report()
 }
 
@@ -99,7 +106,7 @@ pub fn tick() {
   has_gained = won is not none or next.election.progress != @election.progress
 
   // Nothing is gained until it can be saved, so play stands still just short of that.
-  if has_gained and not recovery.is_over() { return }
+  if has_gained and not recovery.may_save() { return }
 
   before = replace(edit @outing, next)
   if has_gained { save_gains(before.election.progress, won) }
@@ -134,7 +141,7 @@ action count_throw() {
   overlap if running
 
   made_at = copy @election.progress
-  await recovery.wait()
+  await recovery.wait_to_save()
   if @visit is none and journey.is_still_at(made_at) { journey.enter(:throw) }
 }
 

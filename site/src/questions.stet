@@ -28,7 +28,7 @@ pub action ask_to_start_again() {
     decline: "Carry on",
     is_destructive: true,
   ) {
-    await recovery.wait()
+    await recovery.wait_to_save()
     play.start_again()
   }
 }
@@ -44,7 +44,7 @@ pub action ask_to_hold_another_election() {
     decline: "Keep the result",
     is_destructive: true,
   ) {
-    await recovery.wait()
+    await recovery.wait_to_save()
 
     // The yes isn't about an election that another tab has begun since, even one that's over.
     journey.read_again()

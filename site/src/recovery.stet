@@ -3,8 +3,6 @@
 //
 // Stet can't put a save back if storage is full, or if the browser's database is very slow. It
 // doesn't say so either, so each save has a spare among the page's files.
-import ./collection
-import ./journey
 
 // How often storage is tried again, since a browser doesn't say when it's ready or has room.
 pub const retry_interval = 1s
@@ -17,36 +15,38 @@ const bytes_for_saves = 1000
 
 const spare_prefix = "spare/"
 
-var has_waited = false
+// Where the request for the spares stands. After a refusal it's made again.
+type Request = unanswered | refused | answered
+
+var request = Request.unanswered
 
 // No spare is replaced before this.
-pub var has_read_spares = false
+pub live has_read_spares = @request == :answered
 
 // Stet takes a tab's calls on the database in order, and its own is the first. So it's done once
-// the spares have been asked for. If that's refused, play goes on while they're asked for again.
-task recover {
-  began = Clock.monotonic()
-  while not @has_read_spares {
-    if @has_waited { await sleep(retry_interval) }
-    if await read_spares() is some(spares) {
-      // Otherwise a spare that differs is the older, since it's written after its save.
-      if @has_waited or Clock.monotonic() - began > doubtful_delay or not has_room_for(spares) {
-        journey.take_back(spares)
-        collection.take_back(spares)
-      }
-
-      @has_read_spares = true
-    }
-
-    @has_waited = true
-  }
-}
-
-pub fn is_over() -> Bool { @has_waited }
+// the request has had any reply, even a refusal.
+pub fn may_save() -> Bool { @request != :unanswered }
 
 // The claims in app.stet can't see the condition of an `await until`, so this asks by a plain call.
-pub fn wait() {
-  while not is_over() { await until @has_waited }
+pub fn wait_to_save() {
+  while not may_save() { await until @request != :unanswered }
+}
+
+// Asks for the spares until the browser gives them, and hands them over if they may be needed.
+pub fn recover(take_back: fn(Map<Text, Text>)) {
+  began = Clock.monotonic()
+  loop {
+    if await read_spares() is some(spares) {
+      // A spare is written after its save, so it can be the newer only if Stet may have failed.
+      is_late = @request == :refused or Clock.monotonic() - began > doubtful_delay
+      if is_late or not has_room_for(spares) { take_back(spares) }
+      @request = :answered
+      return
+    }
+
+    @request = :refused
+    await sleep(retry_interval)
+  }
 }
 
 // Gives those that differ from their saves, by key, or none if the browser refuses.
