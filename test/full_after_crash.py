@@ -9,23 +9,15 @@ FILL = """for (let size = 1 << 20; size >= 1; size >>= 1) {
 MAKE_ROOM = "localStorage.removeItem('filler')"
 
 
-def before(browser):
-    reach_millstone(browser)
-    browser.run(FILL)
-
-
-def lost(browser):
-    browser.run(MAKE_ROOM)
-    reach_weavers_shelf(browser)
-
-
 def is_warning(browser):
     return "couldn't be saved" in browser.text_of("[role=alert]")
 
 
-with crashed(before, lost) as profile, reopened(profile) as browser:
+# Storage is filled just ahead of the page, since a busy Chromium may quit without writing so much.
+with crashed(reach_millstone, reach_weavers_shelf) as profile, reopened(profile, FILL) as browser:
     browser.fling(10, 50)
     browser.wait_for_standing(AT_WEAVERS_SHELF)
+    wait_until(lambda: is_warning(browser))
     browser.open()
     browser.wait_for_standing(AT_WEAVERS_SHELF)
     wait_until(lambda: is_warning(browser))
