@@ -34,10 +34,12 @@ claim never uses Storage.set except [
   journey.save_again,
   journey.take_back,
   collection.save,
+  collection.save_again,
   collection.take_back,
   recovery.has_room_for,
-  recovery.keep_spare,
-  sound.switch,
+  recovery.write_spare,
+  sound.toggle,
+  sound.save_again,
 ]
 
 // A tab enters nothing without first finding that it's up to date.
@@ -48,6 +50,7 @@ claim before journey.wipe() { recovery.may_save returned true }
 claim before journey.enter(_) { recovery.may_save returned true }
 claim before journey.save_again() { recovery.may_save returned true }
 claim before collection.save(_) { recovery.may_save returned true }
+claim before collection.save_again() { recovery.may_save returned true }
 claim before journey.take_back(_) { recovery.read_spares returned some(_) }
 claim before collection.take_back(_) { recovery.read_spares returned some(_) }
 

@@ -1,6 +1,7 @@
 // The saving of the journey: its stage, its ballots, its throws and its result.
 import storage
-import ./recovery { retry_interval }
+import ./recovery
+import ./retry
 import ./rules/journal { Entry, Journal }
 import ./rules/progress { Progress }
 
@@ -24,6 +25,11 @@ live saved = storage.slot(
   area: :unsent,
   on.outside_change: remember(),
 )
+
+live spare_keeper = recovery.spare_of(save_key, @saved)
+
+live retrier =
+  retry.until_saved(@saved.has_failed, on.retry: if recovery.may_save() { save_again() })
 
 // The journal as this tab last knew it. A save that can't be read is left as it is, and the journey
 // goes on in this copy.
@@ -73,24 +79,5 @@ pub fn take_back(spares: Map<Text, Text>) {
   remember()
 }
 
-task save_once_there_is_room {
-  run while @saved.has_failed
-
-  await recovery.wait_to_save()
-  loop {
-    await sleep(retry_interval)
-    save_again()
-  }
-}
-
-// The slot still has what it couldn't write, and won't write that over another tab's save.
-fn save_again() {
-  @saved.change(_ => {})
-}
-
-task keep_spare {
-  run while recovery.has_read_spares and not @saved.has_failed
-  restart on @saved.found
-
-  await recovery.keep_spare(save_key)
-}
+// This journey gives way to one that another tab saved first.
+fn save_again() { retry.write_unsaved(@saved) }

@@ -3,9 +3,9 @@
 //
 // Stet can't put a save back if storage is full, or if the browser's database is very slow. It
 // doesn't say so either, so each save has a spare among the page's files.
-
-// How often storage is tried again, since a browser doesn't say when it's ready or has room.
-pub const retry_interval = 1s
+import json { Json }
+import storage
+import ./retry
 
 // Stet gives up on the database after 20 seconds.
 const doubtful_delay = 15s
@@ -19,9 +19,6 @@ const spare_prefix = "spare/"
 type Request = unanswered | refused | answered
 
 var request = Request.unanswered
-
-// No spare is replaced before this.
-pub live has_read_spares = @request == :answered
 
 // Stet takes a tab's calls on the database in order, and its own is the first. So it's done once
 // the request has had any reply, even a refusal.
@@ -45,7 +42,7 @@ pub fn recover(take_back: fn(Map<Text, Text>)) {
     }
 
     @request = :refused
-    await sleep(retry_interval)
+    await sleep(retry.interval)
   }
 }
 
@@ -68,7 +65,18 @@ fn has_room_for(spares: Map<Text, Text>) -> Bool {
   has_room
 }
 
-pub fn keep_spare(key: Str) {
+// Keeps a spare of the slot that's saved under `key`.
+pub helper spare_of<T: Json + Copy + Owned + Equal>(key: Str, saved: storage.slot<T>) {
+  task keep_up {
+    // The old spare stays until it has been read, and for as long as its save can't be written.
+    run while @request == :answered and not saved.has_failed
+    restart on saved.found
+
+    await write_spare(key)
+  }
+}
+
+fn write_spare(key: Str) {
   file = Storage.get(:unsent, key).map(text => Files.from_bytes(key, "application/json", text))
   _ = await Storage.set_file(spare_prefix + key, file)
 }

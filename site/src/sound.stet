@@ -2,25 +2,18 @@
 import browser
 import storage
 import ./cues { Cue }
-import ./recovery { retry_interval }
+import ./retry
 
 live setting = storage.slot("sound", true)
+live retrier = retry.until_saved(@setting.has_failed, on.retry: save_again())
 pub live is_on = @setting.value
 
 var audio: AudioContext? = none
 
-pub fn toggle() { switch(not @is_on) }
+pub fn toggle() { @setting.set(not @is_on) }
 
-fn switch(to: Bool) { @setting.set(to) }
-
-task save_once_there_is_room {
-  run while @setting.has_failed
-
-  loop {
-    await sleep(retry_interval)
-    switch(@is_on)
-  }
-}
+// This tab's choice replaces any that another has saved meanwhile.
+fn save_again() { @setting.set(@is_on) }
 
 pub fn play(cue: Cue) {
   if not @is_on { return }
