@@ -33,7 +33,8 @@ claim never uses Storage.set except [
   journey.enter,
   journey.save_again,
   journey.take_back,
-  collection.save,
+  collection.enter,
+  collection.replace_if_damaged,
   collection.save_again,
   collection.take_back,
   recovery.has_room_for,
@@ -49,7 +50,8 @@ claim before journey.enter(_) { journey.is_still_at returned true }
 claim before journey.wipe() { recovery.may_save returned true }
 claim before journey.enter(_) { recovery.may_save returned true }
 claim before journey.save_again() { recovery.may_save returned true }
-claim before collection.save(_) { recovery.may_save returned true }
+claim before collection.enter(_) { recovery.may_save returned true }
+claim before collection.replace_if_damaged() { recovery.may_save returned true }
 claim before collection.save_again() { recovery.may_save returned true }
 claim before journey.take_back(_) { recovery.read_spares returned some(_) }
 claim before collection.take_back(_) { recovery.read_spares returned some(_) }

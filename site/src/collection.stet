@@ -21,11 +21,32 @@ var was_begun_afresh = false
 pub live album = if @saved.is_unreadable { Album() } else { @saved.value }
 pub live has_damage_to_report = @saved.is_unreadable or @was_begun_afresh
 
-// The claims in app.stet trust this to change the save only by adding to it. That's done to the
-// newest save, so it adds to whatever another tab has won.
-pub fn save(reached: Stage, won: Wildflower? = none) {
+// Opens the stages before `reached` for visits.
+pub fn save_stages_before(reached: Stage) {
   replace_if_damaged()
-  if won is none and @album.at(reached) == @album and not @saved.has_failed { return }
+  if @album.at(reached) != @album or @saved.has_failed { enter(reached, none) }
+}
+
+pub fn save_flower(won: Wildflower, reached: Stage) {
+  replace_if_damaged()
+  enter(reached, won)
+}
+
+// The claims in app.stet trust this to remove only a save that can't be read. It comes before each
+// change, which would leave the damage there if it had nothing to add to an empty album.
+pub fn replace_if_damaged() {
+  @saved.read_again()
+  if not @saved.is_unreadable { return }
+  _ = Storage.set(:unsent, save_key, none)
+  @saved.read_again()
+  @was_begun_afresh = true
+}
+
+pub fn dismiss_report() { @was_begun_afresh = false }
+
+// The claims trust this and the functions below only to add to the album. That's done to the newest
+// save, so it adds to whatever another tab has won.
+fn enter(reached: Stage, won: Wildflower?) {
   @saved.change(it => it.enter(reached, won))
   join_if_refused()
 }
@@ -35,15 +56,6 @@ fn save_again() {
   replace_if_damaged()
   retry.write_unsaved(@saved)
   join_if_refused()
-}
-
-// A change would leave the damage there if it had nothing to add to an empty album.
-fn replace_if_damaged() {
-  @saved.read_again()
-  if not @saved.is_unreadable { return }
-  _ = Storage.set(:unsent, save_key, none)
-  @saved.read_again()
-  @was_begun_afresh = true
 }
 
 // Once a slot has failed, it neither takes another tab's save nor writes over it.
@@ -58,5 +70,3 @@ pub fn take_back(spares: Map<Text, Text>) {
   @saved.read_again()
   if not @saved.is_unreadable { @saved.change(it => it = it.joined(spare)) }
 }
-
-pub fn dismiss_report() { @was_begun_afresh = false }

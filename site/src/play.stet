@@ -20,12 +20,19 @@ pub live on_show = @outing.on_show()
 // The election that's played is always the one that's kept.
 tested claim @election.progress == journey.journal.progress
 
+// The election's last throw, which the keys start from.
+pub var last_aim = Aim(45, 80)
+
 // A journey from before there was an album opens the stages behind it.
 pub live album = collection.album.at(@election.progress.stage)
 pub var is_album_open = false
 
-// The election's last throw, which the keys start from.
-pub var last_aim = Aim(45, 80)
+task recover {
+  await recovery.recover(spares => {
+    journey.take_back(spares)
+    collection.take_back(spares)
+  })
+}
 
 // Play goes on undisturbed unless another tab, or the return of what a crash took, has changed the
 // stage or the ballots.
@@ -38,93 +45,6 @@ task catch_up {
 fn resume() {
   @outing.take_up(journey.journal.progress)
   if @visit is none { grip.relax() }
-}
-
-// Such a journey's stages are soon saved, even if it isn't played.
-task save_stages_behind {
-  restart on @election.progress.stage
-
-  await sleep(3s)
-  await recovery.wait_to_save()
-  collection.save(journey.journal.progress.stage)
-}
-
-task recover {
-  await recovery.recover(spares => {
-    journey.take_back(spares)
-    collection.take_back(spares)
-  })
-}
-
-pub fn open_album() {
-  grip.relax()
-  @is_album_open = true
-}
-
-pub fn close_album() {
-  @is_album_open = false
-
-  // The album has shown any report of damage, so that can go.
-  if recovery.may_save() { collection.save(journey.journal.progress.stage) }
-  collection.dismiss_report()
-}
-
-pub action begin_visit(stage: Stage) {
-  restart if running
-
-  if not @outing.begin_visit(stage, @album) { return }
-  close_album()
-
-  // Otherwise the focus would go back to the album's button, and Space would press it.
-  await next_draw()
-  Window.focus("mountains")
-}
-
-pub fn end_visit() {
-  @outing.end_visit()
-  grip.relax()
-  journey.read_again()
-  Window.focus("mountains")
-}
-
-pub fn start_again() {
-  collection.save(journey.journal.progress.stage)
-  journey.wipe()
-  @outing.end_visit()
-  resume()
-}
-
-pub fn hold_another_election() {
-  collection.save(journey.journal.progress.stage)
-  if @visit is none and journey.is_still_at(Progress(:hall)) { journey.enter(:another_election) }
-  resume()
-}
-
-pub fn tick() {
-  var next = copy @outing
-  won = next.tick()
-  has_gained = won is not none or next.election.progress != @election.progress
-
-  // Nothing is gained until it can be saved, so play stands still just short of that.
-  if has_gained and not recovery.may_save() { return }
-
-  before = replace(edit @outing, next)
-  if has_gained { save_gains(before.election.progress, won) }
-  for cue in cues_for_tick(before, @outing, won) { sound.play(cue) }
-}
-
-// `known` is how far the election had got before this tick.
-fn save_gains(known: Progress, won: Wildflower?) {
-  if won is not none or @election.progress.stage != known.stage {
-    collection.save(@election.progress.stage, won: won)
-  }
-
-  if @election.progress != known { save_progress(known) }
-}
-
-fn save_progress(known: Progress) {
-  if not journey.is_still_at(known) { return resume() }
-  journey.enter(:advance(@election.progress, Lot.draw()))
 }
 
 pub fn throw(aim: Aim) {
@@ -146,3 +66,95 @@ action count_throw() {
 }
 
 pub fn let_go() { @outing.let_go() }
+
+pub fn tick() {
+  var next = copy @outing
+  won = next.tick()
+  has_gained = won is not none or next.election.progress != @election.progress
+
+  // Nothing is gained until it can be saved, so play stands still just short of that.
+  if has_gained and not recovery.may_save() { return }
+
+  before = replace(edit @outing, next)
+  if has_gained { save_gains(before.election.progress, won) }
+  for cue in cues_for_tick(before, @outing, won) { sound.play(cue) }
+}
+
+// `known` is how far the election had got before this tick.
+fn save_gains(known: Progress, won: Wildflower?) {
+  stage = @election.progress.stage
+  if won is some(flower) {
+    collection.save_flower(flower, stage)
+  } else if stage != known.stage {
+    collection.save_stages_before(stage)
+  }
+
+  if @election.progress != known { save_progress(known) }
+}
+
+// A tab that turns out to be out of date takes up the saved journey instead.
+fn save_progress(known: Progress) {
+  if not journey.is_still_at(known) { return resume() }
+  journey.enter(:advance(@election.progress, Lot.draw()))
+}
+
+fn save_stages_behind() {
+  collection.save_stages_before(journey.journal.progress.stage)
+}
+
+// The stages behind a journey from before there was an album are saved even if it isn't played.
+task save_stages_behind_soon {
+  restart on @election.progress.stage
+
+  await sleep(3s)
+  await recovery.wait_to_save()
+  save_stages_behind()
+}
+
+pub fn start_again() {
+  save_stages_behind()
+  journey.wipe()
+  @outing.end_visit()
+  resume()
+}
+
+// A visit can have begun while the yes waited to be saved, and a visit leaves the result alone.
+pub fn hold_another_election() {
+  save_stages_behind()
+  if @visit is none and journey.is_still_at(Progress(:hall)) { journey.enter(:another_election) }
+  resume()
+}
+
+pub fn open_album() {
+  grip.relax()
+  @is_album_open = true
+}
+
+// The album has shown any report of damage, so it's now begun afresh and the report goes.
+pub fn close_album() {
+  @is_album_open = false
+  if recovery.may_save() {
+    collection.replace_if_damaged()
+    save_stages_behind()
+  }
+
+  collection.dismiss_report()
+}
+
+pub action begin_visit(stage: Stage) {
+  restart if running
+
+  if not @outing.begin_visit(stage, @album) { return }
+  close_album()
+
+  // Otherwise the focus would go back to the album's button, and Space would press it.
+  await next_draw()
+  Window.focus("mountains")
+}
+
+pub fn end_visit() {
+  @outing.end_visit()
+  grip.relax()
+  journey.read_again()
+  Window.focus("mountains")
+}
