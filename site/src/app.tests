@@ -5,7 +5,7 @@ import ./player {
 import ./rules/aim { Aim }
 import ./rules/land { course_of }
 import ./rules/route { Stage }
-import ./rules/wildflower { Wildflower, bloom_of }
+import ./rules/wildflower { Wildflower, spot_of }
 
 with test_tabs
 
@@ -74,7 +74,7 @@ test "the missing flowers are won on visits by the keys, and outlast another ele
   tab.store(:unsent, "album", `{"flowers":["musk_rose"],"reached":"hall"}`)
   for flower in Wildflower.all[1..] {
     visit(tab, flower.stage)
-    throw_by_keys(tab, bloom_of(flower).aim)
+    throw_by_keys(tab, spot_of(flower).aim)
     expect verdict(tab) == "The {flower.title} is yours."
   }
 

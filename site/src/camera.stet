@@ -44,14 +44,14 @@ fn around_poll(game: Game) -> Area? {
   if game.phase is not :dangling(_, _) { return none }
   ring = try game.course().ring
 
-  // The margin keeps the mule clear of the border's flowers, and the line needs less of it.
+  // The margin keeps the mule clear of the border's rhododendrons, and the line needs less of it.
   var points: List<Vector> = [
     game.pose().mule.position,
     ring + Vector(180.0, 0.0),
     voters.back_of_line(game.progress.stage, ring) - Vector(110.0, 0.0),
   ]
   if game.course().far_ledge is not none {
-    if game.is_crossing() { return none }
+    if not game.progress.has_voters_waiting() { return none }
     for quarter in 0..=2 {
       points.push(moves.swing(ring, quarter * swing_ticks / 4).mule.position)
     }
@@ -76,7 +76,7 @@ fn points_to_show(game: Game, screen: Vector) -> List<Vector> {
 
   // A narrow screen leaves out the far side of a gorge until it counts.
   is_narrow = screen.x < 1.25 * screen.y
-  marks = if is_narrow and course.far_ledge is not none and not game.is_crossing() {
+  marks = if is_narrow and course.far_ledge is not none and game.progress.has_voters_waiting() {
     near_side(course)
   } else {
     landmarks(course)

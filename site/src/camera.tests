@@ -84,7 +84,7 @@ test "the mule is in the picture as the last voter votes" {
   })
 }
 
-// Whether all of the mule is in the picture, and its middle is clear of the border's flowers.
+// Whether all of the mule is in the picture, and its middle is clear of the border's rhododendrons.
 fn is_mule_in_full_view(game: Game, camera: Camera, screen: Vector) -> Bool {
   mule = game.pose().mule
   at = camera.to_screen(mule.position, screen)
@@ -163,7 +163,7 @@ test "the mule stays in sight on a visit, there and back" {
   screen = each(phone, laptop)
   course = visit.game.course()
   var camera = Camera(visit.game, screen)
-  for aim in [course.sure_aim, course.bloom?.aim] {
+  for aim in [course.sure_aim, course.flower_spot?.aim] {
     visit.throw(aim else continue)
     while not visit.game.can_throw() {
       visit.tick()

@@ -4,7 +4,7 @@ import ./journey
 import ./play
 import ./questions
 import ./returns_sheet { ReturnsSheet }
-import ./rules/count { Flower }
+import ./rules/count { Candidate }
 import ./rules/route { Stage }
 
 // There's one throw for each stage before the hall.
@@ -21,11 +21,11 @@ pub view Declaration() {
     <h3>"For the district’s flower"</h3>
     <h2>"Carried by one vote"</h2>
     <dl>
-      for flower in Flower.all {
-        <div class.winner={flower == winner}>
-          <dt>{flower.title}</dt>
+      for candidate in Candidate.all {
+        <div class.winner={candidate == winner}>
+          <dt>{candidate.title}</dt>
           <dd>
-            {if flower == winner { votes.winner } else { votes.runner_up }}
+            {if candidate == winner { votes.winner } else { votes.runner_up }}
           </dd>
         </div>
       }

@@ -203,8 +203,8 @@ test "an earlier version's save that can't be read is reported too" {
   expect tab.count(css(".unreadable")) == 0 and text_of(tab, ".throws") == "1 throw"
 }
 
-// What the page shows after each step of a visit that begins with just this save.
-fn visit_with(area: TabStorageArea, text: Str) -> List<Text> {
+// What the page shows after each step of a session that begins with just this save.
+fn session_with(area: TabStorageArea, text: Str) -> List<Text> {
   figures = ".throws, .unreadable, .contents h3"
   tab = open_blank_tab(browser: area.name)
   tab.resize(400, 400)
@@ -243,7 +243,7 @@ test "a save fares the same whichever version made it, be it sound, damaged or c
     torn_save,
     "",
   )
-  expect visit_with(:local, text) == visit_with(:unsent, text)
+  expect session_with(:local, text) == session_with(:unsent, text)
 }
 
 test "a newer save is all that counts, whatever an earlier version left" {

@@ -4,10 +4,10 @@ import ./rules/land { course_of }
 import ./rules/route { Stage }
 import ./sound { Speaker, Tone }
 
-data LoadedLot { winner: Flower }
+data LoadedLot { winner: Candidate }
 
 LoadedLot is Lot {
-  fn draw(self) -> Flower { @winner }
+  fn draw(self) -> Candidate { @winner }
 }
 
 // What an onlooker can learn from one frame. Each frame has its colors taken from other places.
@@ -97,5 +97,5 @@ test "all that's drawn, said, sounded and stored on the way is the same whicheve
 
 test "the real lot can fall either way" {
   drawn = List.filled_by(64, _ => FairLot {}.draw())
-  expect Flower.all.all(flower => drawn.has(flower))
+  expect Candidate.all.all(candidate => drawn.has(candidate))
 }

@@ -8,7 +8,7 @@ import ./rules/flight { Flight }
 import ./rules/game { Game }
 import ./rules/progress { Progress }
 import ./rules/route { Stage }
-import ./rules/wildflower { Wildflower, bloom_of }
+import ./rules/wildflower { Wildflower, spot_of }
 
 with test_tabs
 
@@ -122,8 +122,8 @@ test "the last ledge shows the mule, the hall and the hint at once, and the thro
 
 // A plain patch of a flower's roundel.
 fn beside_sprig(flower: Wildflower) -> Vector {
-  bloom = bloom_of(flower)
-  bloom.center + Vector(-0.76, 0.2) * bloom.radius
+  spot = spot_of(flower)
+  spot.center + Vector(-0.76, 0.2) * spot.radius
 }
 
 test "a flower leaves its place when it's picked, and is back after a miss" {

@@ -2,10 +2,10 @@
 import fields
 import extra/data_table
 import widgets/dialog
-import ./rules/count { Flower }
+import ./rules/count { Candidate }
 import ./rules/returns { Return }
 
-data Line { place: Text, ballots: Int, rhododendron: Int, blue_poppy: Int, leader: Flower? }
+data Line { place: Text, ballots: Int, rhododendron: Int, blue_poppy: Int, leader: Candidate? }
 
 Line is fields.Fields
 
@@ -19,7 +19,7 @@ fn Line.new(place: Str, counted: Return) -> Line {
   }
 }
 
-fn lines_for(winner: Flower) -> List<Line> {
+fn lines_for(winner: Candidate) -> List<Line> {
   villages = returns.by_village(winner).map(counted => {
     Line(counted.villages.map(village => village.title).join(" and "), counted)
   })
@@ -27,12 +27,12 @@ fn lines_for(winner: Flower) -> List<Line> {
   villages + [Line("The district", returns.for_district(winner))]
 }
 
-pub view ReturnsSheet(winner: Flower, on.close) {
+pub view ReturnsSheet(winner: Candidate, on.close) {
   live columns = [
     data_table.column("place", "Village", sortable: false),
     data_table.column("ballots", "Ballots", sortable: false, numeric: true),
-    data_table.column("rhododendron", Flower.rhododendron.title, sortable: false, numeric: true),
-    data_table.column("blue_poppy", Flower.blue_poppy.title, sortable: false, numeric: true),
+    data_table.column("rhododendron", Candidate.rhododendron.title, sortable: false, numeric: true),
+    data_table.column("blue_poppy", Candidate.blue_poppy.title, sortable: false, numeric: true),
     data_table.column("leader", "Led by", sortable: false),
   ]
   live table = data_table.table(lines_for(winner), line => line.place, @columns)

@@ -4,7 +4,7 @@ import ./player { fling, open_game, save_at, text_of, verdict, visit }
 
 with test_tabs
 
-fn hall_save(winner: Flower) -> Text {
+fn hall_save(winner: Candidate) -> Text {
   `{"progress":{"stage":"hall","ballots":49},"throws":17,"winner":"` + winner.name + `"}`
 }
 
@@ -43,13 +43,13 @@ const rhododendron_lines: List<Text> = [
   "The district | 49 | 25 | 24 | Rhododendron",
 ]
 
-fn expected_lines(winner: Flower) -> List<Text> {
+fn expected_lines(winner: Candidate) -> List<Text> {
   if winner == :blue_poppy { blue_poppy_lines } else { rhododendron_lines }
 }
 
 test "an election that was already saved at the hall keeps its winner, and has returns" {
   set_time_limit(2m)
-  (winner, votes) = each((Flower.blue_poppy, "24 | 25"), (Flower.rhododendron, "25 | 24"))
+  (winner, votes) = each((Candidate.blue_poppy, "24 | 25"), (Candidate.rhododendron, "25 | 24"))
   tab = open_save(hall_save(winner))
   expect text_of(tab, "dt") == "Rhododendron | Blue Poppy" and text_of(tab, "dd") == votes
   expect text_of(tab, ".score").starts_with("Delivered in 17 throws.") and not is_open(tab)
@@ -65,7 +65,7 @@ test "an election that was already saved at the hall keeps its winner, and has r
 test "the sheet fits a phone either way up, and is opened, read to its end and closed by touch" {
   set_time_limit(5m)
   (width, height) = each((390, 800), (800, 360), (667, 375))
-  tab = open_save(hall_save(each(Flower.all)))
+  tab = open_save(hall_save(each(Candidate.all)))
   tab.resize(width, height)
   tab.tap("Returns")
   wait(500ms)

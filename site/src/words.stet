@@ -44,7 +44,7 @@ pub fn directions(game: Game) -> Text {
 }
 
 fn before_throwing(game: Game) -> Str {
-  if game.is_crossing() and game.course().ring is not none {
+  if not game.progress.has_voters_waiting() and game.course().ring is not none {
     return "Both ways are open: land on the far ledge, or catch the ring."
   }
 
@@ -86,7 +86,7 @@ fn advice_on_visit(visit: Visit, album: Album) -> Text {
 
   // The violet dots follow the box, so without this they'd seem to miss the flower.
   course = visit.game.course()
-  if visit.flower_hint(album) is not none and course.bloom?.is_for_mule == true {
+  if visit.flower_hint(album) is not none and course.flower_spot?.is_for_mule == true {
     end = if course.ring is none { "far ledge" } else { "ring" }
     return "The mule will pick the {flower.title} on the way to the {end}."
   }

@@ -1,7 +1,7 @@
-// The printed border of the picture, with a spray of flowers in each corner.
+// The printed border of the picture, with a spray of rhododendrons in each corner.
 import browser
 import ../rules/vector { Vector }
-import ./flowers { Trusses }
+import ./rhododendrons { Trusses }
 import ./ink { Pen }
 
 pub fn paint(pixels: Vector, trusses: Trusses) -> Pen {

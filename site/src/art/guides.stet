@@ -50,7 +50,7 @@ fn draw_invitation(pen: Pen, seconds: F64) {
 
 fn draw_targets(pen: Pen, game: Game, seconds: F64) {
   course = game.course()
-  if game.is_crossing() and course.far_ledge is some(ledge) {
+  if not game.progress.has_voters_waiting() and course.far_ledge is some(ledge) {
     ink.placed(pen, Vector(ledge.left + 40.0, ledge.y), () => draw_pennant(pen, seconds))
   }
 

@@ -8,9 +8,9 @@ import ../rules/pair { Pair }
 import ../rules/vector { Vector }
 import ../rules/visit { Visit }
 import ./backdrop { Backdrop }
-import ./blooms
+import ./wildflowers
 import ./border
-import ./flowers { Trusses }
+import ./rhododendrons { Trusses }
 import ./guides { Hints }
 import ./ink { Pen }
 import ./load
@@ -52,7 +52,7 @@ pub fn Picture.draw(
   @scenery.draw(pen, camera, @pixels)
   if Spyglass.during(on_show, camera, @pixels) is some(lens) { lens.draw(pen) }
   ink.placed(pen, camera.to_screen(Vector {}, @pixels), () => {
-    blooms.draw(pen, on_show, album)
+    wildflowers.draw(pen, on_show, album)
     guides.draw(pen, on_show, aim, hints_for(on_show, visit, album), seconds)
     load.draw_pair(
       pen,

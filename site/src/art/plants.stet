@@ -6,7 +6,7 @@ import ../area { Area }
 import ../rules/land { Course, course_of, ground_at }
 import ../rules/route { Stage }
 import ../rules/vector { Vector }
-import ./flowers { Trusses, Variety }
+import ./rhododendrons { Trusses, Variety }
 import ./ink { Pen }
 import ./rock
 

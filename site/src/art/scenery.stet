@@ -6,7 +6,7 @@ import ../camera { Camera }
 import ../rules/land { course_of }
 import ../rules/route { Stage }
 import ../rules/vector { Vector }
-import ./flowers { Trusses }
+import ./rhododendrons { Trusses }
 import ./hall
 import ./ink { Pen }
 import ./plants

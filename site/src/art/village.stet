@@ -6,7 +6,7 @@ import ../area { Area }
 import ../rules/land { course_of }
 import ../rules/route { Stage }
 import ../rules/vector { Vector }
-import ./flowers { Trusses }
+import ./rhododendrons { Trusses }
 import ./ink { Pen }
 import ./rock
 

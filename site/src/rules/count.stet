@@ -4,12 +4,13 @@ import json { Json }
 import ./progress { Progress }
 import ./route { electorate }
 
-pub table Flower | title: Str {
-  rhododendron   | "Rhododendron"
-  blue_poppy     | "Blue Poppy"
+// The two flowers that are standing. The ones that a player picks are in wildflower.stet.
+pub table Candidate | title: Str {
+  rhododendron      | "Rhododendron"
+  blue_poppy        | "Blue Poppy"
 }
 
-pub Flower is Json
+pub Candidate is Json
 
 pub data Totals { winner: Int, runner_up: Int }
 

@@ -71,9 +71,9 @@ pub fn Flight.tick(edit self) -> Outcome? {
   claim @has_flower
     == (old @has_flower
       or (old @ticks_left > 0
-        and course_of(@stage).bloom is some(bloom)
-        and ((@pair.box.position - bloom.center).length() <= bloom.radius + box_radius
-          or (@pair.mule.position - bloom.center).length() <= bloom.radius + mule_radius)))
+        and course_of(@stage).flower_spot is some(spot)
+        and ((@pair.box.position - spot.center).length() <= spot.radius + box_radius
+          or (@pair.mule.position - spot.center).length() <= spot.radius + mule_radius)))
 
   // It weighs nothing and deflects nothing, so the pair move just as the bare rope moves them.
   claim if old @ticks_left > 0 { identical(@pair, (old self).next_pair()) }
@@ -155,9 +155,9 @@ fn is_at_ring(course: Course, pair: Pair) -> Bool {
 }
 
 fn is_at_flower(course: Course, pair: Pair) -> Bool {
-  bloom = course.bloom else return false
-  (pair.box.position - bloom.center).length() <= bloom.radius + box_radius
-    or (pair.mule.position - bloom.center).length() <= bloom.radius + mule_radius
+  spot = course.flower_spot else return false
+  (pair.box.position - spot.center).length() <= spot.radius + box_radius
+    or (pair.mule.position - spot.center).length() <= spot.radius + mule_radius
 }
 
 // The box can haul the mule up after it, but only once it's the heavier of the two.

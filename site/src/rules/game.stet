@@ -93,8 +93,8 @@ pub fn Game.new(progress: Progress) -> Game {
 }
 
 // The pair bouncing back from anywhere to a stage's ledge, with the box as it is on arriving there.
-pub fn Game.sent_back(stage: Stage, from: Pair, has_landed: Bool) -> Game {
-  Game { progress: Progress(stage), phase: :rebounding(Leap { from, has_landed }) }
+pub fn Game.sent_back(stage: Stage, from: Pair, has_extra_time: Bool) -> Game {
+  Game { progress: Progress(stage), phase: :rebounding(Leap { from, has_extra_time }) }
 }
 
 pub fn Game.course(self) -> read Course { course_of(@progress.stage) }
@@ -143,9 +143,6 @@ pub fn Game.release(self) -> Flight? {
   Flight { stage: @progress.stage, box_kg: box_kg(@progress.ballots), pair, target: :far_ledge }
 }
 
-// Whether it would count to land on the far ledge now.
-pub fn Game.is_crossing(self) -> Bool { not @progress.has_voters_waiting() }
-
 pub fn Game.let_go(edit self) {
   claim @progress == old @progress
   claim if old @release() is some(offered) {
@@ -178,7 +175,7 @@ pub fn Game.tick(edit self) -> ignorable Wildflower? {
         and identical(rest, flight.next_moment())
         and 0 <= rest.ticks_left < flight.ticks_left
       some(:missed) => @phase is :rebounding(leap)
-        and not leap.has_landed
+        and not leap.has_extra_time
         and @ticks == 0
         and @misses == old @misses + 1
       some(:caught) => @phase is :dangling(_, _) and @progress == old @progress
@@ -198,7 +195,7 @@ pub fn Game.tick(edit self) -> ignorable Wildflower? {
   claim if old @phase is :rebounding(was) {
     @phase is :ready
       or (@phase is :rebounding(leap)
-        and leap.has_landed == was.has_landed
+        and leap.has_extra_time == was.has_extra_time
         and old @ticks < @ticks < moves.rebound_ticks(@progress.stage, leap))
   }
 

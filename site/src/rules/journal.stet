@@ -1,12 +1,12 @@
-// What's kept in the browser from one visit to the next.
+// What's kept of the journey in the browser, to outlast a reload.
 import json { Json }
-import ./count { Flower }
+import ./count { Candidate }
 import ./progress { Progress }
 
 pub type Journal {
   pub readonly progress: Progress = Progress(:apricot_terrace),
   pub readonly throws: Size = 0,
-  winner: Flower? = none,
+  winner: Candidate? = none,
 }
   // No result exists, even in storage, until the box reaches the hall.
   claim (@winner is none) == (@progress.stage != :hall)
@@ -19,14 +19,14 @@ pub type Journal {
   }
 
 // `lot` becomes the winner if that progress is the box's arrival at the hall.
-pub type Entry = throw | advance(progress: Progress, lot: Flower) | another_election
+pub type Entry = throw | advance(progress: Progress, lot: Candidate) | another_election
 
 pub Journal is Json { is_saved = true }
 
 pub fn Journal.new() -> Journal { Journal {} }
 
 // The only way to learn the winner, which app.stet keeps to the notice at the hall.
-pub fn Journal.declared_winner(self) -> Flower? { @winner }
+pub fn Journal.declared_winner(self) -> Candidate? { @winner }
 
 // Reads a save, or what can be rescued of a damaged one. It's none unless the stage and the ballots
 // are there, and agree.
@@ -39,7 +39,7 @@ pub fn Journal.from_text(text: Str) -> Journal? {
   if progress.stage != :hall { return Journal { progress, throws } }
 
   // If the result has been lost, the last flight is flown again, with every ballot.
-  winner = saved.at("winner").decode<Flower>() catch _ {
+  winner = saved.at("winner").decode<Candidate>() catch _ {
     return Journal { progress: Progress(:descent), throws }
   }
 
@@ -70,7 +70,7 @@ pub fn Journal.enter(edit self, entry: Entry) {
   }
 }
 
-fn Journal.record(edit self, progress: Progress, lot: Flower) {
+fn Journal.record(edit self, progress: Progress, lot: Candidate) {
   // A tab that has fallen behind can't save over ballots that another has gathered.
   claim @progress.ballots == max(old @progress.ballots, progress.ballots)
   claim if old @winner is not none { @winner == old @winner }
@@ -85,8 +85,8 @@ fn Journal.record(edit self, progress: Progress, lot: Flower) {
 pub fn keeps_the_lot_secret(
   journal: Journal,
   progress: Progress,
-  one: Flower,
-  other: Flower,
+  one: Candidate,
+  other: Candidate,
 ) -> Bool {
   claim result
 

@@ -9,8 +9,9 @@ const ledge_margin = 130.0
 
 pub data Ledge { left: F64, right: F64, y: F64 }
 
-// A stage's flower, a throw that wins it, and whether that throw leaves it to the mule.
-pub data Bloom { center: Vector, radius: F64, aim: Aim, is_for_mule: Bool }
+// Where a stage's wildflower grows, a throw that wins it, and whether that throw leaves it to the
+// mule.
+pub data WildflowerSpot { center: Vector, radius: F64, aim: Aim, is_for_mule: Bool }
 
 pub data Course {
   stand: Vector,
@@ -19,7 +20,7 @@ pub data Course {
   ring: Vector?,
   far_ledge: Ledge?,
   sure_aim: Aim?,
-  bloom: Bloom?,
+  flower_spot: WildflowerSpot?,
 }
 
 const courses = lay_out()
@@ -48,15 +49,15 @@ fn lay_out() -> List<Course> {
       y: next_stand.y,
     })
 
-    bloom = survey.bloom.map(seen => Bloom {
-      center: placed(stand, seen.center),
-      radius: F64(seen.radius),
-      aim: seen.aim,
-      is_for_mule: seen.is_for_mule,
+    flower_spot = survey.flower_spot.map(surveyed => WildflowerSpot {
+      center: placed(stand, surveyed.center),
+      radius: F64(surveyed.radius),
+      aim: surveyed.aim,
+      is_for_mule: surveyed.is_for_mule,
     })
 
     sure_aim = survey.sure_aim
-    laid.push(Course { stand, next_stand, ground, ring, far_ledge, sure_aim, bloom })
+    laid.push(Course { stand, next_stand, ground, ring, far_ledge, sure_aim, flower_spot })
     stand = next_stand
   }
 

@@ -24,15 +24,16 @@ const swing_radians = 1.1
 // How far short of a ring the mule may stand during a poll.
 const furthest_wait = 260.0
 
-// It's a long way back from the last flight, and from the far ledge on a visit.
+// It's a long way back from the last flight, so that always takes longest.
 pub fn rebound_ticks(stage: Stage, leap: Leap) -> Int {
   if stage == :descent { return 400 }
-  if leap.has_landed { 240 } else { 160 }
+  if leap.has_extra_time { 240 } else { 160 }
 }
 
 // A leap through the air from the pose `from`, of which `share` has been made. It keeps to the
-// ticks, except that it falls behind for a moment while one of the pair is hauled up a cliff.
-pub data Leap { from: Pair, share: F64 = 0.0, has_landed: Bool = false }
+// ticks, except that it falls behind for a moment while one of the pair is hauled up a cliff. A
+// rebound `has_extra_time` after a landing on a visit, to come all the way from the far ledge.
+pub data Leap { from: Pair, share: F64 = 0.0, has_extra_time: Bool = false }
 
 // Goes as far toward the share that's `due` as it can without either of the pair jumping.
 fn Leap.advance(edit self, due: F64, pose_of: fn(Leap) -> Pair) {

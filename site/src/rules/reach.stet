@@ -52,7 +52,7 @@ fn can_cross_after_a_missed_swing(stage: Stage) -> Bool {
 // The listed throw can be made by the keys, which change the strength by two, and may be a degree
 // off.
 fn is_won_by_its_throw(flower: Wildflower) -> Bool {
-  aim = course_of(flower.stage).bloom?.aim else return false
+  aim = course_of(flower.stage).flower_spot?.aim else return false
   aim.strength % 2 == 0
     and [-1, 0, 1].all(
       slip => flower_won(flower.stage, Aim(aim.degrees + slip, aim.strength)) == flower

@@ -1,6 +1,6 @@
 // The count, village by village. Nobody's choice is ever recorded, so the figures are made to suit
 // the winner. They follow from nothing else, and so need no saving.
-import ./count { Flower }
+import ./count { Candidate }
 import ./progress { Progress }
 import ./route { Stage }
 
@@ -9,15 +9,15 @@ pub data Return { villages: List<Stage>, rhododendron: Int, blue_poppy: Int }
 
 pub fn Return.ballots(self) -> Int { @villages.sum(village => village.voters) }
 
-pub fn Return.votes_for(self, flower: Flower) -> Int {
-  match flower {
+pub fn Return.votes_for(self, candidate: Candidate) -> Int {
+  match candidate {
     :rhododendron => @rhododendron
     :blue_poppy => @blue_poppy
   }
 }
 
 // It's none for a tie.
-pub fn Return.leader(self) -> Flower? {
+pub fn Return.leader(self) -> Candidate? {
   claim (result == :rhododendron) == (@rhododendron > @blue_poppy)
   claim (result == :blue_poppy) == (@blue_poppy > @rhododendron)
 
@@ -25,7 +25,7 @@ pub fn Return.leader(self) -> Flower? {
   if @rhododendron > @blue_poppy { :rhododendron } else { :blue_poppy }
 }
 
-pub fn by_village(winner: Flower) -> List<Return> {
+pub fn by_village(winner: Candidate) -> List<Return> {
   // Each village is counted once, in the order of the journey, and no crossing is.
   claim result.flat_map(line => line.villages) == Stage.all.filter(stage => stage.voters > 0)
 
@@ -45,8 +45,8 @@ pub fn by_village(winner: Flower) -> List<Return> {
   }
 
   // It's a contest.
-  claim every flower: Flower {
-    result.count(line => line.villages.size == 1 and line.leader() == flower) >= 2
+  claim every candidate: Candidate {
+    result.count(line => line.villages.size == 1 and line.leader() == candidate) >= 2
   }
 
   [
@@ -60,18 +60,18 @@ pub fn by_village(winner: Flower) -> List<Return> {
   ]
 }
 
-fn split(take villages: List<Stage>, winner: Flower, for_winner: Int, against: Int) -> Return {
+fn split(take villages: List<Stage>, winner: Candidate, for_winner: Int, against: Int) -> Return {
   match winner {
     :rhododendron => Return { villages, rhododendron: for_winner, blue_poppy: against }
     :blue_poppy => Return { villages, rhododendron: against, blue_poppy: for_winner }
   }
 }
 
-pub fn for_district(winner: Flower) -> Return {
+pub fn for_district(winner: Candidate) -> Return {
   // The returns add up to the result that's declared, with every ballot counted.
-  claim count.totals(Progress(:hall)) is some(declared) and every flower: Flower {
-    result.votes_for(flower)
-      == (if flower == winner { declared.winner } else { declared.runner_up })
+  claim count.totals(Progress(:hall)) is some(declared) and every candidate: Candidate {
+    result.votes_for(candidate)
+      == (if candidate == winner { declared.winner } else { declared.runner_up })
   }
 
   claim result.ballots() == route.electorate

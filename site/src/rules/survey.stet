@@ -12,13 +12,13 @@ pub data Survey {
   far_edge: Int? = none,
   // A throw that works. The tests make it, and it's shown to a player who is stuck.
   sure_aim: Aim? = none,
-  bloom: Sighting? = none,
+  flower_spot: SurveyedSpot? = none,
 }
 
-// Where a stage's flower is, and the throw for it that README.md lists. A flower is larger where
-// the camera stands further back, so that it can be seen on a phone. It `is_for_mule` if the
+// Where a stage's wildflower grows, and the throw for it that README.md lists. A flower is larger
+// where the camera stands further back, so that it can be seen on a phone. It `is_for_mule` if the
 // box never touches it on that throw.
-pub data Sighting { center: (Int, Int), radius: Int, aim: Aim, is_for_mule: Bool = false }
+pub data SurveyedSpot { center: (Int, Int), radius: Int, aim: Aim, is_for_mule: Bool = false }
 
 pub fn survey_of(stage: Stage) -> Survey {
   match stage {
@@ -26,19 +26,19 @@ pub fn survey_of(stage: Stage) -> Survey {
       ground: [(160, 0), (380, 14), (600, 44), (760, 56), (900, 56)],
       ring: (340, 290),
       sure_aim: Aim(40, 80),
-      bloom: Sighting { center: (190, 220), radius: 45, aim: Aim(40, 80) },
+      flower_spot: SurveyedSpot { center: (190, 220), radius: 45, aim: Aim(40, 80) },
     }
     :millstone => Survey {
       ground: [(160, 0), (340, 30), (560, 96), (680, 110), (820, 110)],
       ring: (210, 490),
       sure_aim: Aim(66, 90),
-      bloom: Sighting { center: (60, 460), radius: 48, aim: Aim(72, 100) },
+      flower_spot: SurveyedSpot { center: (60, 460), radius: 48, aim: Aim(72, 100) },
     }
     :weavers_shelf => Survey {
       ground: [(160, 0), (480, -10), (820, 0), (1120, 40), (1300, 40)],
       ring: (650, 250),
       sure_aim: Aim(26, 100),
-      bloom: Sighting { center: (370, 355), radius: 48, aim: Aim(32, 100) },
+      flower_spot: SurveyedSpot { center: (370, 355), radius: 48, aim: Aim(32, 100) },
     }
     :brook => Survey {
       ground: [
@@ -46,19 +46,24 @@ pub fn survey_of(stage: Stage) -> Survey {
       ],
       far_edge: 560,
       sure_aim: Aim(38, 92),
-      bloom: Sighting { center: (160, 370), radius: 45, aim: Aim(58, 100) },
+      flower_spot: SurveyedSpot { center: (160, 370), radius: 45, aim: Aim(58, 100) },
     }
     :honey_cliff => Survey {
       ground: [(160, 0), (420, 26), (640, 80), (780, 96), (920, 96)],
       ring: (330, 660),
       sure_aim: Aim(65, 100),
-      bloom: Sighting { center: (100, 550), radius: 55, aim: Aim(69, 100) },
+      flower_spot: SurveyedSpot { center: (100, 550), radius: 55, aim: Aim(69, 100) },
     }
     :gorge => Survey {
       ground: [(130, 0), (160, -170), (250, -420), (800, -420), (875, -190), (910, 20), (1340, 20)],
       far_edge: 910,
       sure_aim: Aim(50, 100),
-      bloom: Sighting { center: (480, -10), radius: 55, aim: Aim(19, 100), is_for_mule: true },
+      flower_spot: SurveyedSpot {
+        center: (480, -10),
+        radius: 55,
+        aim: Aim(19, 100),
+        is_for_mule: true,
+      },
     }
     :swallows_eave => Survey {
       ground: [
@@ -67,7 +72,12 @@ pub fn survey_of(stage: Stage) -> Survey {
       ring: (620, 330),
       far_edge: 1250,
       sure_aim: Aim(33, 74),
-      bloom: Sighting { center: (400, 150), radius: 50, aim: Aim(47, 82), is_for_mule: true },
+      flower_spot: SurveyedSpot {
+        center: (400, 150),
+        radius: 50,
+        aim: Aim(47, 82),
+        is_for_mule: true,
+      },
     }
     :stair => Survey {
       ground: [
@@ -76,13 +86,18 @@ pub fn survey_of(stage: Stage) -> Survey {
       ],
       far_edge: 695,
       sure_aim: Aim(62, 100),
-      bloom: Sighting { center: (130, 560), radius: 58, aim: Aim(70, 100) },
+      flower_spot: SurveyedSpot { center: (130, 560), radius: 58, aim: Aim(70, 100) },
     }
     :saltgate => Survey {
       ground: [(160, 0), (520, 20), (900, 90), (1260, 150), (1460, 150)],
       ring: (820, 520),
       sure_aim: Aim(42, 100),
-      bloom: Sighting { center: (500, 320), radius: 55, aim: Aim(46, 100), is_for_mule: true },
+      flower_spot: SurveyedSpot {
+        center: (500, 320),
+        radius: 55,
+        aim: Aim(46, 100),
+        is_for_mule: true,
+      },
     }
     :needle => Survey {
       ground: [
@@ -91,7 +106,12 @@ pub fn survey_of(stage: Stage) -> Survey {
       ],
       far_edge: 1480,
       sure_aim: Aim(52, 100),
-      bloom: Sighting { center: (530, 220), radius: 70, aim: Aim(39, 100), is_for_mule: true },
+      flower_spot: SurveyedSpot {
+        center: (530, 220),
+        radius: 70,
+        aim: Aim(39, 100),
+        is_for_mule: true,
+      },
     }
     :last_barley => Survey {
       ground: [
@@ -100,7 +120,7 @@ pub fn survey_of(stage: Stage) -> Survey {
       ring: (900, 500),
       far_edge: 1620,
       sure_aim: Aim(37, 100),
-      bloom: Sighting { center: (140, 560), radius: 58, aim: Aim(68, 90) },
+      flower_spot: SurveyedSpot { center: (140, 560), radius: 58, aim: Aim(68, 90) },
     }
     :icefall => Survey {
       ground: [
@@ -109,7 +129,12 @@ pub fn survey_of(stage: Stage) -> Survey {
       ],
       far_edge: 860,
       sure_aim: Aim(65, 100),
-      bloom: Sighting { center: (470, 320), radius: 70, aim: Aim(45, 100), is_for_mule: true },
+      flower_spot: SurveyedSpot {
+        center: (470, 320),
+        radius: 70,
+        aim: Aim(45, 100),
+        is_for_mule: true,
+      },
     }
     :peak => Survey {
       ground: [
@@ -118,13 +143,13 @@ pub fn survey_of(stage: Stage) -> Survey {
       ],
       far_edge: 1310,
       sure_aim: Aim(66, 100),
-      bloom: Sighting { center: (80, 640), radius: 68, aim: Aim(72, 100) },
+      flower_spot: SurveyedSpot { center: (80, 640), radius: 68, aim: Aim(72, 100) },
     }
     :house_beyond => Survey {
       ground: [(160, 0), (500, -14), (860, 0), (1320, 0)],
       ring: (560, 250),
       sure_aim: Aim(26, 70),
-      bloom: Sighting { center: (250, 380), radius: 45, aim: Aim(56, 52) },
+      flower_spot: SurveyedSpot { center: (250, 380), radius: 45, aim: Aim(56, 52) },
     }
     :descent => Survey {
       ground: [

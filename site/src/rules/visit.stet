@@ -84,7 +84,7 @@ pub fn Visit.tick(edit self) -> ignorable Wildflower? {
     }
   }
 
-  @game = Game.sent_back(@game.progress.stage, from, outcome == :landed)
+  @game = Game.sent_back(@game.progress.stage, from, has_extra_time: outcome == :landed)
   @ending = Ending { outcome, won }
   won
 }
@@ -100,9 +100,9 @@ pub fn Visit.hint(self) -> Aim? {
 pub fn Visit.flower_hint(self, album: Album) -> Aim? {
   spec is_wanted = Wildflower.at(@game.progress.stage) is some(flower) and not album.has(flower)
   claim (result is not none) == (@game.can_throw() and @throws >= 4 and is_wanted)
-  claim result is none or result == @game.course().bloom?.aim
+  claim result is none or result == @game.course().flower_spot?.aim
 
   flower = try Wildflower.at(@game.progress.stage)
   if not @game.can_throw() or @throws < 4 or album.has(flower) { return none }
-  @game.course().bloom?.aim
+  @game.course().flower_spot?.aim
 }

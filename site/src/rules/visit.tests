@@ -1,5 +1,5 @@
 import ./land { ground_at }
-import ./wildflower { bloom_of }
+import ./wildflower { spot_of }
 
 pub fn visit_to(stage: Stage) -> Visit {
   Visit.begin(stage, Album().at(:hall), Game(Progress(:hall))) else panic("the stage is closed")
@@ -62,8 +62,8 @@ test "a flower's throw is offered after four throws of any kind, and wins it" {
     throw_and_return(edit visit, aim)
   }
 
-  expect visit.flower_hint(album) == bloom_of(flower).aim
-  throw_and_return(edit visit, bloom_of(flower).aim)
+  expect visit.flower_hint(album) == spot_of(flower).aim
+  throw_and_return(edit visit, spot_of(flower).aim)
   expect visit.ending?.won == flower
   album.enter(flower.stage, flower)
   expect visit.flower_hint(album) is none

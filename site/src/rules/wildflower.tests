@@ -1,14 +1,14 @@
 import ./aim { Aim }
 import ./flight { Flight }
 import ./game { Game, after_a_missed_swing }
-import ./land { Bloom, course_of }
+import ./land { WildflowerSpot, course_of }
 import ./moves { swing_ticks }
 import ./pair { Pair, box_radius, mule_radius }
 import ./progress { Progress }
 import ./vector { Vector }
 
-pub fn bloom_of(flower: Wildflower) -> Bloom {
-  course_of(flower.stage).bloom else panic("the flower has no place")
+pub fn spot_of(flower: Wildflower) -> WildflowerSpot {
+  course_of(flower.stage).flower_spot else panic("the flower has no place")
 }
 
 // All that's won from a throw until the player's next turn.
@@ -24,22 +24,22 @@ fn winnings(take game: Game, aim: Aim) -> List<Wildflower> {
 
 test "each flower's throw wins it once, give or take a degree" {
   flower = each(Wildflower.all)
-  aim = bloom_of(flower).aim
+  aim = spot_of(flower).aim
   slipped = Aim(aim.degrees + each(-1..=1), aim.strength)
   expect winnings(Game(Progress(flower.stage)), slipped) == [flower]
 }
 
 test "a flower is said to be the mule's just where its throw keeps the box clear of it" {
   flower = each(Wildflower.all)
-  bloom = bloom_of(flower)
-  var flight = Flight(Progress(flower.stage), bloom.aim), has_box_touched = false, is_over = false
+  spot = spot_of(flower)
+  var flight = Flight(Progress(flower.stage), spot.aim), has_box_touched = false, is_over = false
   while not is_over {
     is_over = flight.tick() is not none
-    gap = (flight.pair.box.position - bloom.center).length() - bloom.radius
+    gap = (flight.pair.box.position - spot.center).length() - spot.radius
     if gap <= box_radius { has_box_touched = true }
   }
 
-  expect flight.has_flower and bloom.is_for_mule == not has_box_touched
+  expect flight.has_flower and spot.is_for_mule == not has_box_touched
 }
 
 test "the gold dots win nothing after a missed swing either, though the box is heavier" {
@@ -61,11 +61,11 @@ test "a flower that's picked on the way to a miss isn't won, by that throw or th
 
 test "the mule picks a flower too, and in the very instant of a catch" {
   ring = course_of(:apricot_terrace).ring else panic("the stage has no ring")
-  bloom = bloom_of(:musk_rose)
+  spot = spot_of(:musk_rose)
   (gap, is_picked) = each((-2.0, true), (2.0, false))
   var pair = Pair.standing_at(Vector {})
   pair.box.position = ring
-  pair.mule.position = bloom.center + Vector(bloom.radius + mule_radius + gap, 0.0)
+  pair.mule.position = spot.center + Vector(spot.radius + mule_radius + gap, 0.0)
   var flight = Flight { stage: :apricot_terrace, box_kg: 10, pair, target: :ring }
   expect flight.tick() == :caught and flight.has_flower == is_picked
 }
@@ -93,7 +93,7 @@ const readme: [u8] = embed "../../../README.md"
 test "the README lists each flower's throw" {
   for flower in Wildflower.all {
     expect readme.contains(
-      "| {flower.stage.title} | {flower.title} | {bloom_of(flower).aim.label()} |"
+      "| {flower.stage.title} | {flower.title} | {spot_of(flower).aim.label()} |"
     )
   }
 }

@@ -2,12 +2,12 @@ import ../area { Area }
 import ../camera { Camera }
 import ../polls { villages }
 import ../rules/progress { Progress }
-import ../rules/wildflower { bloom_of }
+import ../rules/wildflower { spot_of }
 import ./voters { figures_at }
 
 fn area_of(flower: Wildflower) -> Area {
-  bloom = bloom_of(flower)
-  Area.around([bloom.center]).grown(Vector(bloom.radius, bloom.radius))
+  spot = spot_of(flower)
+  Area.around([spot.center]).grown(Vector(spot.radius, spot.radius))
 }
 
 test "each flower is seen whole from its ledge, clear of the border, and isn't small on a phone" {
@@ -17,8 +17,8 @@ test "each flower is seen whole from its ledge, clear of the border, and isn't s
   screen =
     each(Vector(378.0, 555.0), Vector(788.0, 208.0), Vector(655.0, 223.0), Vector(1334.0, 571.0))
   camera = Camera(Game(Progress(flower.stage)), screen)
-  bloom = bloom_of(flower)
-  (at, radius) = (camera.to_screen(bloom.center, screen), bloom.radius * camera.scale(screen))
+  spot = spot_of(flower)
+  (at, radius) = (camera.to_screen(spot.center, screen), spot.radius * camera.scale(screen))
   from_corner = min(at.x, screen.x - at.x) + min(at.y, screen.y - at.y)
   expect radius > 11.0
   expect radius < at.x < screen.x - radius and radius < at.y < screen.y - radius
@@ -32,5 +32,5 @@ test "no flower is near a line of voters, or a ring" {
   }
 
   ring = course_of(village).ring else panic("the village has no ring")
-  expect (ring - bloom_of(flower).center).length() > bloom_of(flower).radius + 72.0
+  expect (ring - spot_of(flower).center).length() > spot_of(flower).radius + 72.0
 }

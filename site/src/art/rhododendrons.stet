@@ -10,7 +10,7 @@ pub table Variety | petal: Str | throat: Str {
   ivory           | "#fdf3dc"  | "#eab06e"
 }
 
-// A truss of flowers and its collar of leaves fit in a square of this size.
+// A truss of florets and its collar of leaves fit in a square of this size.
 const truss_size = 300.0
 
 // One painted truss of each variety, to be stamped wherever it's wanted.
@@ -45,7 +45,7 @@ fn paint_truss(variety: Variety) -> Pen {
     for i in 0..count {
       turn = tau * F64(i) / F64(count) + distance
       at = Vector(distance, 0.0).turned(turn)
-      ink.placed(pen, at, () => draw_flower(pen, variety), turn: turn, size: size)
+      ink.placed(pen, at, () => draw_floret(pen, variety), turn: turn, size: size)
     }
   }
 
@@ -64,7 +64,7 @@ fn draw_leaf(pen: Pen, color: Str) {
   ink.stroke(pen, leaf, 1.5)
 }
 
-fn draw_flower(pen: Pen, variety: Variety) {
+fn draw_floret(pen: Pen, variety: Variety) {
   for _ in 0..5 {
     pen.rotate(tau / 5.0)
     ink.shape(

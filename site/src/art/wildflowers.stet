@@ -21,9 +21,9 @@ pub fn draw(pen: Pen, game: Game, album: Album) {
       at = box.position + Vector(26.0, -48.0).turned(box.turn)
       ink.placed(pen, at, () => sprigs.draw(pen, flower), turn: box.turn + 0.5, size: 0.8)
     } else {
-      bloom = course_of(flower.stage).bloom else panic("a flower has no place")
-      size = bloom.radius / sprigs.radius
-      ink.placed(pen, bloom.center, () => draw_roundel(pen, flower, album.has(flower)), size: size)
+      spot = course_of(flower.stage).flower_spot else panic("a flower has no place")
+      size = spot.radius / sprigs.radius
+      ink.placed(pen, spot.center, () => draw_roundel(pen, flower, album.has(flower)), size: size)
     }
   }
 }
