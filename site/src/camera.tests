@@ -1,8 +1,9 @@
 import ./art/voters { figures_at }
 import ./polls { polls_at, thrown, villages, watch_poll }
 import ./rules/aim { Aim }
+import ./rules/flight { ring_reach }
 import ./rules/game { after_a_missed_swing }
-import ./rules/pair { mule_radius }
+import ./rules/pair { mule_radius, tick_seconds }
 import ./rules/progress { Progress }
 import ./rules/route { Stage }
 import ./rules/visit { visit_to }
@@ -28,7 +29,7 @@ test "the pair and the ring stay in view throughout a good throw, on any shape o
     expect is_shown(game.pose().box.position, camera, screen)
     if game.course().ring is some(ring) { expect is_shown(ring, camera, screen) }
     game.tick()
-    camera.follow(game, screen, 1.0 / 120.0)
+    camera.follow(game, screen, tick_seconds)
   }
 }
 
@@ -40,7 +41,7 @@ test "the camera keeps up with the bounce back from the last flight" {
   while game.phase is not :ready {
     expect is_shown(game.pose().mule.position, camera, screen)
     game.tick()
-    camera.follow(game, screen, 1.0 / 120.0)
+    camera.follow(game, screen, tick_seconds)
   }
 
   expect game.misses == 1
@@ -56,7 +57,7 @@ fn is_mule_kept_in_sight(
   game.throw(aim)
   while game.phase is :flying(_) | :rebounding(_) {
     game.tick()
-    camera.follow(game, screen, 1.0 / 120.0)
+    camera.follow(game, screen, tick_seconds)
     mule = Area.around([game.pose().mule.position]).grown(Vector(mule_radius, mule_radius))
     if not mule.overlaps(camera.shown(screen)) { return false }
   }
@@ -114,7 +115,7 @@ test "every poll shows the mule, and all its voters at a size that tells them ap
 
       expect is_shown(game.pose().mule.position, camera, screen)
       for _ in 0..4 { game.tick() }
-      camera.follow(game, screen, 1.0 / 30.0)
+      camera.follow(game, screen, 4.0 * tick_seconds)
     }
   }
 }
@@ -127,7 +128,7 @@ test "an upright phone shows the mule and the ring half as large again, until th
   ledge = waiting.course().far_ledge else panic("the stage has no gorge")
   expect near.scale(phone) > 1.5 * whole.scale(phone) and near.scale(phone) > 0.26
   expect is_mule_in_full_view(waiting, near, phone)
-    and is_shown(ring + Vector(72.0, 0.0), near, phone)
+    and is_shown(ring + Vector(ring_reach, 0.0), near, phone)
   expect is_shown(Vector(ledge.left + 200.0, ledge.y), whole, phone)
 }
 
@@ -138,7 +139,7 @@ test "on an upright phone, the mule stays in the picture through a throw that sk
   game.throw(aim)
   while game.phase is not :ready {
     game.tick()
-    camera.follow(game, phone, 1.0 / 120.0)
+    camera.follow(game, phone, tick_seconds)
     for side in [-mule_radius, mule_radius] {
       expect is_shown(game.pose().mule.position + Vector(side, 0.0), camera, phone)
     }
@@ -167,7 +168,7 @@ test "the mule stays in sight on a visit, there and back" {
     visit.throw(aim else continue)
     while not visit.game.can_throw() {
       visit.tick()
-      camera.follow(visit.game, screen, 1.0 / 120.0)
+      camera.follow(visit.game, screen, tick_seconds)
       expect is_shown(visit.game.pose().mule.position, camera, screen)
     }
   }

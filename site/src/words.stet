@@ -30,6 +30,9 @@ const consolations = [
   "A miss. The mule goes on chewing.",
 ]
 
+// They take turns, and the first miss has the first of them.
+fn consolation_for(misses: Int) -> Str { consolations[(misses - 1).floor_mod(consolations.size)] }
+
 pub fn directions(game: Game) -> Text {
   advice = before_throwing(game)
   if game.hint() is some(hint) { return "{advice} Follow the gold dots: {hint.label()}." }
@@ -38,7 +41,7 @@ pub fn directions(game: Game) -> Text {
     :flying(_) => "Away it goes."
     :dangling(_, _) => while_dangling(game)
     :rebounding(_) if game.has_skipped_village => "A miss. The village has yet to vote."
-    :rebounding(_) => consolations[(game.misses + 2) % consolations.size]
+    :rebounding(_) => consolation_for(game.misses)
     :plodding(_, _) => "The mule plods on. Press and hold to hurry it."
   }
 }

@@ -1,7 +1,7 @@
 // The ballot box or the practice box, and the rope that ties it to the mule.
 import browser
 import ../rules/land { ground_at }
-import ../rules/pair { Body, Pair, saddle }
+import ../rules/pair { Body, Pair, rope_length, saddle }
 import ../rules/vector { Vector }
 import ./ink { Pen }
 import ./mule
@@ -49,7 +49,7 @@ fn draw_rope(pen: Pen, pair: Pair) {
   rope = ink.path_through(points_along_rope(pair))
 
   // Stretching thins the rope, and draws out its twist.
-  stretch = max(1.0, (pair.box.position - knot_of(pair.mule)).length() / 230.0)
+  stretch = max(1.0, (pair.box.position - knot_of(pair.mule)).length() / rope_length)
   width = 4.6 / stretch.sqrt()
   ink.rod(pen, rope, width, hemp)
   pen.save()

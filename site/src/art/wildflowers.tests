@@ -1,6 +1,7 @@
 import ../area { Area }
 import ../camera { Camera }
 import ../polls { villages }
+import ../rules/flight { ring_reach }
 import ../rules/progress { Progress }
 import ../rules/wildflower { spot_of }
 import ./voters { figures_at }
@@ -32,5 +33,5 @@ test "no flower is near a line of voters, or a ring" {
   }
 
   ring = course_of(village).ring else panic("the village has no ring")
-  expect (ring - spot_of(flower).center).length() > spot_of(flower).radius + 72.0
+  expect (ring - spot_of(flower).center).length() > spot_of(flower).radius + ring_reach
 }
