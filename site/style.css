@@ -2,16 +2,26 @@
 
 @palette { color: #b8283e }
 
+/* ---- Colors and type ---- */
+
 :root {
   --black: #262a35;
+  --snow: #fdf9ec;
   --paper: #f4e8c9;
+  --dark-paper: #ebdfbd;
+  --brown: #7a6a50;
+  --dark-brown: #5d5140;
   --green: #24493a;
+  --blue: #24559c;
   --crimson: #a92339;
   --gold: #e2a930;
+  --pale-gold: #f5cc62;
   --radius: 2px;
   --font-sans: "Iowan Old Style", Georgia, "Liberation Serif", serif;
   --font-heading: var(--font-sans);
 }
+
+/* ---- The packet ---- */
 
 body {
   margin: 0;
@@ -28,6 +38,22 @@ body {
   background: var(--paper);
   box-shadow: inset 0 0 40px rgb(150 105 40 / 0.4);
 }
+
+.packet :is(h2, h3) {
+  margin: 0;
+  color: var(--green);
+  font-size: 0.76rem;
+  font-weight: 700;
+  letter-spacing: 0.09em;
+  text-transform: uppercase;
+}
+
+.packet h2 {
+  color: var(--crimson);
+  font-size: 1.15rem;
+}
+
+/* ---- The title and its buttons ---- */
 
 .packet > header {
   display: grid;
@@ -55,30 +81,10 @@ h1 {
 }
 
 h1 i {
-  color: #f5cc62;
+  color: var(--pale-gold);
   font-size: 0.7em;
   letter-spacing: 0;
   text-transform: none;
-}
-
-.plate {
-  position: relative;
-  container-type: size;
-  margin-top: 5px;
-  border: 2px solid var(--black);
-}
-
-#mountains {
-  position: absolute;
-  width: 100%;
-  height: 100%;
-  cursor: grab;
-  touch-action: none;
-  user-select: none;
-}
-
-#mountains:active {
-  cursor: grabbing;
 }
 
 .throws {
@@ -109,9 +115,26 @@ h1 i {
   outline-color: var(--paper);
 }
 
-dialog {
-  background: var(--paper);
-  border: 4px double var(--black);
+/* ---- The picture, and what is shown over it ---- */
+
+.plate {
+  position: relative;
+  container-type: size;
+  margin-top: 5px;
+  border: 2px solid var(--black);
+}
+
+#mountains {
+  position: absolute;
+  width: 100%;
+  height: 100%;
+  cursor: grab;
+  touch-action: none;
+  user-select: none;
+}
+
+#mountains:active {
+  cursor: grabbing;
 }
 
 .aim {
@@ -145,6 +168,8 @@ dialog {
   background: var(--paper);
   border-top: 3px double var(--black);
 }
+
+/* ---- The result ---- */
 
 .declaration {
   --headroom: 55cqh;
@@ -209,6 +234,11 @@ dialog {
   padding-inline: 0.4rem;
 }
 
+.choices button:not(.primary) {
+  background: var(--paper);
+  border: 1px solid var(--black);
+}
+
 .choices .primary {
   line-height: 1;
   white-space: normal;
@@ -246,6 +276,8 @@ dialog {
   .picked::before { content: "· "; }
 }
 
+/* ---- The label ---- */
+
 .packet > footer {
   display: grid;
   grid-template-columns: 15rem 1fr 15rem;
@@ -262,25 +294,6 @@ footer section {
   padding: 4px 10px;
 }
 
-.packet :is(h2, h3) {
-  margin: 0;
-  color: var(--green);
-  font-size: 0.76rem;
-  font-weight: 700;
-  letter-spacing: 0.09em;
-  text-transform: uppercase;
-}
-
-.packet h2 {
-  color: var(--crimson);
-  font-size: 1.15rem;
-}
-
-/* The look draws a question's text up into its heading's margin. */
-.packet [role="alertdialog"] h2 {
-  margin-bottom: 1rem;
-}
-
 /* Its height is fixed, so that the picture doesn't jump when the words change. */
 .directions {
   box-sizing: border-box;
@@ -295,14 +308,14 @@ footer section {
 }
 
 .directions small {
-  color: #5d5140;
+  color: var(--dark-brown);
   font-style: italic;
 }
 
 .balance svg {
   width: 12.5rem;
   max-width: 100%;
-  fill: #fdf9ec;
+  fill: var(--snow);
   stroke: var(--black);
 }
 
@@ -336,7 +349,7 @@ footer section {
 }
 
 .seeds i {
-  border: 1px solid #7a6a50;
+  border: 1px solid var(--brown);
   border-radius: 80% 10%;
   transition: background 0.4s;
 }
@@ -345,6 +358,25 @@ footer section {
   background: var(--crimson);
   border-color: var(--black);
 }
+
+.way-back button {
+  min-height: 2rem;
+  padding-block: 0;
+}
+
+/* ---- Every dialog, and the two questions ---- */
+
+dialog {
+  background: var(--paper);
+  border: 4px double var(--black);
+}
+
+/* The look draws a question's text up into its heading's margin. */
+.packet [role="alertdialog"] h2 {
+  margin-bottom: 1rem;
+}
+
+/* ---- What the album and the returns share ---- */
 
 .album, .returns {
   width: min(56rem, 100vw - 16px);
@@ -371,16 +403,25 @@ footer section {
   margin: 0;
 }
 
-.album .count {
-  margin-inline-start: auto;
-  font-weight: 700;
-  white-space: nowrap;
-}
-
 :is(.album, .returns) .note {
   margin-bottom: 6px;
   font-style: italic;
   text-align: center;
+}
+
+:is(.album, .returns) button {
+  min-height: 2rem;
+  padding-block: 0;
+  background: var(--paper);
+  border: 1px solid var(--black);
+}
+
+/* ---- The album ---- */
+
+.album .count {
+  margin-inline-start: auto;
+  font-weight: 700;
+  white-space: nowrap;
 }
 
 .album ol {
@@ -403,12 +444,12 @@ footer section {
   font-size: 0.85rem;
   line-height: 1.15;
   text-align: center;
-  background: #fdf9ec;
+  background: var(--snow);
   border: 1px solid var(--black);
 }
 
 .album li p {
-  color: #5d5140;
+  color: var(--dark-brown);
   font-style: italic;
 }
 
@@ -417,22 +458,12 @@ footer section {
   font-weight: 700;
 }
 
-.album button, .returns button, .way-back button {
-  min-height: 2rem;
-  padding-block: 0;
-}
-
-.album button, .returns button, .choices button:not(.primary) {
-  background: var(--paper);
-  border: 1px solid var(--black);
-}
-
 .mount {
   box-sizing: border-box;
   width: clamp(3.5rem, 11vmin, 5rem);
   aspect-ratio: 1;
-  background: #ebdfbd;
-  border: 1px dashed #7a6a50;
+  background: var(--dark-paper);
+  border: 1px dashed var(--brown);
 }
 
 canvas.mount {
@@ -447,7 +478,7 @@ canvas.mount {
 .album .flourish {
   margin-bottom: 8px;
   padding: 4px;
-  color: #f5cc62;
+  color: var(--pale-gold);
   font-weight: 700;
   letter-spacing: 0.05em;
   text-align: center;
@@ -464,6 +495,8 @@ canvas.mount {
   25% { rotate: -6deg; }
   75% { rotate: 6deg; }
 }
+
+/* ---- The returns ---- */
 
 .returns {
   width: min(45rem, 100vw - 16px);
@@ -498,7 +531,7 @@ canvas.mount {
   line-height: 1.15;
   white-space: normal;
   vertical-align: middle;
-  background: #fdf9ec;
+  background: var(--snow);
   border-bottom: 1px dotted var(--black);
   box-shadow: none;
 }
@@ -518,14 +551,16 @@ canvas.mount {
 
 .returns .ledger tbody tr:last-child td {
   font-weight: 700;
-  background: #ebdfbd;
+  background: var(--dark-paper);
   border-top: 3px double var(--black);
   border-bottom: 0;
 }
 
 .leader { font-style: italic; }
 .leader.rhododendron { color: var(--crimson); }
-.leader.blue_poppy { color: #24559c; }
+.leader.blue_poppy { color: var(--blue); }
+
+/* ---- Small windows. These come last, so that they override the rules above ---- */
 
 @media (width < 960px), (height < 500px) {
   .packet { padding: 4px; }
