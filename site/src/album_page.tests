@@ -1,5 +1,5 @@
 import test_tabs { becomes_true, css }
-import ./player { fling, in_album, open_game, open_old_save, pull_back, text_of }
+import ./helpers/player { fling, open_game, open_old_save, pull_back, text_of }
 
 with test_tabs
 

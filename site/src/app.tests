@@ -1,11 +1,12 @@
 import test_tabs { BrowserTab, becomes_true, css, open_tab, wait }
-import ./player {
+import ./helpers/games { spot_of }
+import ./helpers/player {
   fling, in_album, open_game, open_stages, says, swing_across, text_of, verdict, visit,
 }
 import ./rules/aim { Aim }
 import ./rules/land { course_of }
 import ./rules/route { Stage }
-import ./rules/wildflower { Wildflower, spot_of }
+import ./rules/wildflower { Wildflower }
 
 with test_tabs
 

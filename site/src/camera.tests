@@ -1,18 +1,12 @@
 import ./art/voters { figures_at }
-import ./polls { polls_at, thrown, villages, watch_poll }
+import ./helpers/games { after_a_missed_swing, sure_aim, thrown, visit_to }
+import ./helpers/layout { laptop, phone, phone_on_its_side, tablet }
+import ./helpers/polls { polls_at, villages, watch_poll }
 import ./rules/aim { Aim }
 import ./rules/flight { ring_reach }
-import ./rules/game { after_a_missed_swing }
 import ./rules/pair { mule_radius, tick_seconds }
 import ./rules/progress { Progress }
 import ./rules/route { Stage }
-import ./rules/visit { visit_to }
-
-// The canvas in windows of 1366 by 768, 390 by 800, 800 by 360 and 900 by 800.
-const laptop = Vector(1334.0, 571.0)
-const phone = Vector(378.0, 555.0)
-const phone_on_its_side = Vector(788.0, 208.0)
-const tablet = Vector(888.0, 648.0)
 
 fn is_shown(point: Vector, camera: Camera, screen: Vector) -> Bool {
   at = camera.to_screen(point, screen)
@@ -23,7 +17,7 @@ test "the pair and the ring stay in view throughout a good throw, on any shape o
   screen = each(Vector(1400.0, 500.0), Vector(370.0, 560.0))
   var game = Game(Progress(Stage.all[each(0..Int(Stage.hall))]))
   var camera = Camera(game, screen)
-  game.throw(game.course().sure_aim else panic("the stage has no throw"))
+  game.throw(sure_aim(game.progress.stage))
   while game.phase is :flying(_) {
     expect is_shown(game.pose().mule.position, camera, screen)
     expect is_shown(game.pose().box.position, camera, screen)

@@ -1,5 +1,7 @@
 import test_tabs { BrowserTab, TabStorageArea, becomes_true, css, wait }
-import ./player { fling, in_album, old_save, open_game, open_old_save, open_stages, says, text_of }
+import ./helpers/player {
+  fling, in_album, old_save, open_game, open_old_save, open_stages, says, text_of,
+}
 
 with test_tabs
 

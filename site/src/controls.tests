@@ -1,5 +1,5 @@
 import test_tabs { css, wait }
-import ./player { fling, open_game, pull_back, text_of }
+import ./helpers/player { fling, open_game, pull_back, text_of }
 
 with test_tabs
 

@@ -1,7 +1,7 @@
+import ./helpers/games { visit_to }
 import ./rules/aim { Aim }
 import ./rules/progress { Progress }
 import ./rules/route { Stage }
-import ./rules/visit { visit_to }
 
 fn heard_after(stage: Stage, aim: Aim) -> List<Cue> {
   var game = Game(Progress(stage)), heard = List<Cue>()

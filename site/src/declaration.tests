@@ -1,6 +1,7 @@
 import test_tabs { BoundingBox, BrowserTab, becomes_true, css, open_blank_tab, wait }
 import ./camera { Camera }
-import ./player { canvas_size, fling, open_game, open_stages, save_at, says, text_of }
+import ./helpers/layout { canvas_size, is_within, window_of }
+import ./helpers/player { fling, open_game, open_stages, save_at, says, text_of }
 import ./rules/game { Game }
 import ./rules/progress { Progress }
 import ./rules/vector { Vector }
@@ -16,14 +17,9 @@ fn mule_in(tab: BrowserTab) -> BoundingBox {
   BoundingBox { x: canvas.x + corner.x, y: canvas.y + corner.y, width: extent.x, height: extent.y }
 }
 
-pub fn is_within(inner: BoundingBox, outer: BoundingBox) -> Bool {
-  outer.x <= inner.x <= outer.x + outer.width - inner.width
-    and outer.y <= inner.y <= outer.y + outer.height - inner.height
-}
-
 fn expect_all_in_view(tab: BrowserTab, width: Int, height: Int) {
   tab.resize(width, height)
-  window = BoundingBox { x: 0.0, y: 0.0, width: F64(width), height: F64(height) }
+  window = window_of(width, height)
   (notice, mule) = (tab.bounding_box(css(".declaration")), mule_in(tab))
   expect is_within(notice, window) and is_within(mule, window)
   expect not notice.overlaps(mule)

@@ -1,7 +1,7 @@
 // How the page's dialogs are laid out, and shut.
-import test_tabs { BoundingBox, css }
-import ./declaration { is_within }
-import ./player { open_game, text_of }
+import test_tabs { css }
+import ./helpers/layout { is_within, window_of }
+import ./helpers/player { open_game, text_of }
 
 with test_tabs
 
@@ -14,12 +14,7 @@ test "a question's heading, text and buttons are clear of each other, and all in
       tab.click(question)
       (frame, parts) =
         (tab.bounding_box(css("dialog")), tab.bounding_boxes(css("dialog :is(h2, p, button)")))
-      expect is_within(frame, BoundingBox {
-        x: 0.0,
-        y: 0.0,
-        width: F64(width),
-        height: F64(height),
-      })
+      expect is_within(frame, window_of(width, height))
 
       expect parts.size == 4 and parts.all(part => is_within(part, frame))
       for (above, below) in [(0, 1), (1, 2), (1, 3)] {

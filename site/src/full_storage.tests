@@ -1,7 +1,7 @@
 // What's won while storage is full is saved once there's room.
 import test_tabs { BrowserTab, becomes_true, role, wait }
-import ./player {
-  fling, in_album, old_save, open_game, open_old_save, save_at, says, text_of, verdict, visit,
+import ./helpers/player {
+  fling, in_album, old_save, open_game, open_old_save, says, text_of, verdict, visit,
 }
 
 with test_tabs

@@ -1,5 +1,5 @@
 import test_tabs { TabStorageArea, becomes_true, css, open_blank_tab, wait }
-import ./player { enter_elsewhere, fling, open_game, pull_back, save_at, says, text_of }
+import ./helpers/player { enter_elsewhere, fling, open_game, pull_back, save_at, says, text_of }
 
 with test_tabs
 

@@ -1,6 +1,6 @@
-import test_tabs { BoundingBox, BrowserTab, becomes_true, css, wait }
-import ./declaration { is_within }
-import ./player { fling, open_game, save_at, says, text_of, verdict, visit }
+import test_tabs { BrowserTab, becomes_true, css, wait }
+import ./helpers/layout { is_within, window_of }
+import ./helpers/player { fling, open_game, save_at, says, text_of, verdict, visit }
 import ./rules/route { Stage }
 
 with test_tabs
@@ -51,7 +51,7 @@ test "the packet fits a phone" {
 fn expect_everything_in_view(tab: BrowserTab) {
   for (width, height) in [(390, 800), (800, 360), (667, 375)] {
     tab.resize(width, height)
-    window = BoundingBox { x: 0.0, y: 0.0, width: F64(width), height: F64(height) }
+    window = window_of(width, height)
     expect not tab.overflows_horizontally(css("html"))
     for frame in [".packet > header", ".packet > footer", ".directions", ".way-back, .contents"] {
       outer = tab.bounding_box(css(frame))

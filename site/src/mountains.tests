@@ -1,14 +1,15 @@
 import test_tabs { BrowserTab, becomes_true, css, wait }
 import ./art/spyglass { Spyglass }
 import ./art/voters { figures_at }
-import ./player { canvas_size, fling, open_game, pull_back, says, verdict, visit }
-import ./polls { thrown }
+import ./helpers/games { spot_of, thrown }
+import ./helpers/layout { canvas_size }
+import ./helpers/player { fling, open_game, pull_back, says, verdict, visit }
 import ./rules/aim { Aim }
 import ./rules/flight { Flight }
 import ./rules/game { Game }
 import ./rules/progress { Progress }
 import ./rules/route { Stage }
-import ./rules/wildflower { Wildflower, spot_of }
+import ./rules/wildflower { Wildflower }
 
 with test_tabs
 

@@ -1,6 +1,6 @@
 // The scripts in test/ and slow/ have the real crashes.
 import test_tabs
-import ./player { in_album, old_save, open_old_save, text_of }
+import ./helpers/player { in_album, old_save, open_old_save, text_of }
 
 with test_tabs
 

@@ -1,6 +1,6 @@
-import test_tabs { BoundingBox, BrowserTab, becomes_true, css, wait }
-import ./declaration { is_within }
-import ./player { fling, open_game, save_at, text_of, verdict, visit }
+import test_tabs { BrowserTab, becomes_true, css, wait }
+import ./helpers/layout { is_within, window_of }
+import ./helpers/player { fling, open_game, save_at, text_of, verdict, visit }
 
 with test_tabs
 
@@ -70,7 +70,7 @@ test "the sheet fits a phone either way up, and is opened, read to its end and c
   tab.tap("Returns")
   wait(500ms)
 
-  window = BoundingBox { x: 0.0, y: 0.0, width: F64(width), height: F64(height) }
+  window = window_of(width, height)
   sheet = tab.bounding_box(css(".returns"))
   expect is_within(sheet, window)
   for part in ["html", ".returns", ".ledger"] { expect not tab.overflows_horizontally(css(part)) }

@@ -1,5 +1,5 @@
 import test_tabs { css, wait }
-import ./player { Silence, fling, open_game, open_old_save, says, text_of }
+import ./helpers/player { Silence, fling, open_game, open_old_save, says, text_of }
 
 test "a miss twangs and bounces, unless the sound is off" with test_tabs, Speaker = Silence {} {
   set_time_limit(3m)

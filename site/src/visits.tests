@@ -1,5 +1,5 @@
 import test_tabs { BrowserTab, becomes_true, css, wait }
-import ./player {
+import ./helpers/player {
   fling, in_album, old_save, open_game, open_old_save, open_stages, pull_back, save_at, says,
   text_of, verdict, visit,
 }

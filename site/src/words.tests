@@ -1,6 +1,6 @@
+import ./helpers/games { sure_aim, throw_and_return, visit_to }
 import ./rules/aim { Aim }
 import ./rules/progress { Progress }
-import ./rules/visit { throw_and_return, visit_to }
 
 test "a miss is put down to the village just when one of the pair got to the far ledge" {
   set_time_limit(120s)
@@ -50,7 +50,7 @@ test "a village that was skipped isn't blamed for a missed swing after it has vo
 test "nothing that's said on a visit is about voting or waiting, or names gold dots before the last" {
   stage = Stage.all[each(0..Int(Stage.hall))]
   var visit = visit_to(stage)
-  sure = visit.game.course().sure_aim else panic("the stage has no throw")
+  sure = sure_aim(stage)
   for aim in [Aim(40, 100), Aim(25, 100), Aim(120, 30), sure, sure] {
     visit.throw(aim)
     while not visit.game.can_throw() {

@@ -1,3 +1,4 @@
+import ../helpers/layout { laptop }
 import ../rules/aim { Aim }
 import ../rules/progress { Progress }
 import ../rules/route { Stage }
@@ -15,7 +16,7 @@ test "the hall is shown whole, and clear of the mule, on any shape of screen" {
 }
 
 test "it's shown only while the pair wait on the last ledge" (stage: Stage) {
-  screen = Vector(1334.0, 571.0)
+  screen = laptop
   var game = Game(Progress(stage))
   expect (Spyglass.during(game, Camera(game, screen), screen) is not none) == (stage == :descent)
   game.throw(Aim(28, 100))

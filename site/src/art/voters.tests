@@ -1,5 +1,6 @@
+import ../helpers/games { sure_aim, thrown }
+import ../helpers/polls { polls_at, villages, watch_poll }
 import ../rules/aim { Aim }
-import ../polls { polls_at, thrown, villages, watch_poll }
 import ../rules/progress { Progress }
 import ./load
 
@@ -55,7 +56,7 @@ test "nothing covers a voter in any village, however its poll began" {
 
 test "each ballot goes from its voter's hand to the slot, and is counted only once it's in" {
   village = each(villages)
-  var game = thrown(village, course_of(village).sure_aim else panic("the stage has no throw"))
+  var game = thrown(village, sure_aim(village))
   var ticks_in_slot = 0
   while game.progress.has_voters_waiting() {
     voter = game.progress.voted_at(village)

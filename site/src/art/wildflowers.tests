@@ -1,9 +1,10 @@
 import ../area { Area }
 import ../camera { Camera }
-import ../polls { villages }
+import ../helpers/games { spot_of }
+import ../helpers/layout { laptop, phone, phone_on_its_side, small_phone_on_its_side }
+import ../helpers/polls { villages }
 import ../rules/flight { ring_reach }
 import ../rules/progress { Progress }
-import ../rules/wildflower { spot_of }
 import ./voters { figures_at }
 
 fn area_of(flower: Wildflower) -> Area {
@@ -13,10 +14,7 @@ fn area_of(flower: Wildflower) -> Area {
 
 test "each flower is seen whole from its ledge, clear of the border, and isn't small on a phone" {
   flower = each(Wildflower.all)
-
-  // The canvas in windows of 390 by 800, 800 by 360, 667 by 375 and 1366 by 768.
-  screen =
-    each(Vector(378.0, 555.0), Vector(788.0, 208.0), Vector(655.0, 223.0), Vector(1334.0, 571.0))
+  screen = each(phone, phone_on_its_side, small_phone_on_its_side, laptop)
   camera = Camera(Game(Progress(flower.stage)), screen)
   spot = spot_of(flower)
   (at, radius) = (camera.to_screen(spot.center, screen), spot.radius * camera.scale(screen))

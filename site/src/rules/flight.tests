@@ -1,10 +1,7 @@
 import math { tau }
+import ../helpers/games { sure_aim }
 import ./aim { least_strength }
 import ./vector { Vector }
-
-fn sure_aim(stage: Stage) -> Aim {
-  course_of(stage).sure_aim else panic("the stage has no throw")
-}
 
 fn sure_flight(stage: Stage) -> Flight { Flight(Progress(stage), sure_aim(stage)) }
 

@@ -1,25 +1,7 @@
-import ./flight { longest_flight }
+import ../helpers/games {
+  after_a_missed_swing, expect_smooth_step, run_on, sure_aim, throw_surely, would_land,
+}
 import ./route { Stage }
-
-// Runs the game until the player has something to do.
-fn run_on(edit game: Game) {
-  for _ in 0..longest_flight + 3000 {
-    if game.phase is :ready or game.release() is not none { return }
-    game.tick()
-  }
-
-  panic("the game is stuck")
-}
-
-fn throw_surely(edit game: Game) {
-  game.throw(game.course().sure_aim else panic("the stage has no throw"))
-  run_on(edit game)
-}
-
-fn would_land(game: Game) -> Bool {
-  var flight = game.release() else return false
-  flight.finish() == :landed
-}
 
 fn play_to_the_end(edit game: Game) {
   for _ in 0..10 * moves.swing_ticks {
@@ -102,7 +84,7 @@ test "after a missed swing, the heavier box still reaches the ring, and nobody v
 
 test "the line that's drawn keeps step with the ballots, even across a reload" (reload_at: u8) {
   var game = Game(Progress(:swallows_eave))
-  game.throw(game.course().sure_aim else panic("the stage has no throw"))
+  game.throw(sure_aim(game.progress.stage))
   for tick in 0..1200 {
     if tick == 200 + Int(reload_at) * 3 { game = Game(game.progress) }
     game.tick()
@@ -131,16 +113,10 @@ test "the pair never jump from place to place between phases" (
 
 // Like `run_on`, and expects at every tick that neither of the pair jumps or is inside the rock.
 fn run_smoothly(edit game: Game) {
-  var before = game.pose()
   while game.phase is not :ready and game.release() is none {
+    before = game.pose()
     game.tick()
-    after = game.pose()
-    for (from, to) in [(before.mule, after.mule), (before.box, after.box)] {
-      expect (to.position - from.position).length() < 30.0
-      expect to.position.y < land.ground_at(to.position.x).y
-    }
-
-    before = after
+    expect_smooth_step(before, game.pose())
   }
 }
 
@@ -178,16 +154,6 @@ test "every tick after a swing is smooth, whenever it's let go" {
     run_smoothly(edit game)
     swinging.tick()
   }
-}
-
-// The village has voted, and the pair are back on the near ledge.
-pub fn after_a_missed_swing(stage: Stage) -> Game {
-  var game = Game(Progress(stage))
-  throw_surely(edit game)
-  while would_land(game) { game.tick() }
-  game.let_go()
-  run_on(edit game)
-  game
 }
 
 test "once a village over a gorge has voted, a throw to the far ledge is a crossing" {

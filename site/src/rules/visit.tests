@@ -1,26 +1,4 @@
-import ./land { ground_at }
-import ./wildflower { spot_of }
-
-pub fn visit_to(stage: Stage) -> Visit {
-  Visit.begin(stage, Album().at(:hall), Game(Progress(:hall))) else panic("the stage is closed")
-}
-
-// Makes a throw, and expects that the pair neither jump nor enter the rock on their way back.
-pub fn throw_and_return(edit visit: Visit, aim: Aim) {
-  ledge = visit.game.pose()
-  visit.throw(aim)
-  while not visit.game.can_throw() {
-    before = visit.game.pose()
-    visit.tick()
-    after = visit.game.pose()
-    for (from, to) in [(before.mule, after.mule), (before.box, after.box)] {
-      expect (to.position - from.position).length() < 30.0
-      expect to.position.y < ground_at(to.position.x).y
-    }
-  }
-
-  expect visit.game.pose() == ledge
-}
+import ../helpers/games { spot_of, sure_aim, throw_and_return, visit_to }
 
 test "every throw ends as it would on arriving, and the pair come back smoothly" {
   set_time_limit(120s)
@@ -56,7 +34,7 @@ test "any other throw comes back as smoothly" (stage: Stage, aim: Aim) {
 test "a flower's throw is offered after four throws of any kind, and wins it" {
   flower = each(Wildflower.all)
   var visit = visit_to(flower.stage), album = Album()
-  sure = visit.game.course().sure_aim else panic("the stage has no throw")
+  sure = sure_aim(flower.stage)
   for aim in [Aim(120, 30), Aim(120, 30), sure, Aim(120, 30)] {
     expect visit.flower_hint(album) is none and visit.hint() is none
     throw_and_return(edit visit, aim)

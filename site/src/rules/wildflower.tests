@@ -1,15 +1,12 @@
+import ../helpers/games { after_a_missed_swing, spot_of, sure_aim }
 import ./aim { Aim }
 import ./flight { Flight }
-import ./game { Game, after_a_missed_swing }
-import ./land { WildflowerSpot, course_of }
+import ./game { Game }
+import ./land { course_of }
 import ./moves { swing_ticks }
 import ./pair { Pair, box_radius, mule_radius }
 import ./progress { Progress }
 import ./vector { Vector }
-
-pub fn spot_of(flower: Wildflower) -> WildflowerSpot {
-  course_of(flower.stage).flower_spot else panic("the flower has no place")
-}
 
 // All that's won from a throw until the player's next turn.
 fn winnings(take game: Game, aim: Aim) -> List<Wildflower> {
@@ -44,7 +41,7 @@ test "a flower is said to be the mule's just where its throw keeps the box clear
 
 test "the gold dots win nothing after a missed swing either, though the box is heavier" {
   game = after_a_missed_swing(each(Stage.swallows_eave, Stage.last_barley))
-  expect winnings(game, game.course().sure_aim else panic("the stage has no throw")).is_empty()
+  expect winnings(game, sure_aim(game.progress.stage)).is_empty()
 }
 
 test "a flower that's picked on the way to a miss isn't won, by that throw or the next" {
@@ -79,7 +76,7 @@ test "a flower that's carried changes nothing about a flight" (stage: Stage, aim
 
 test "no flower is won from a swing, so the gold dots there lead to none" {
   var swinging = after_a_missed_swing(each(Stage.swallows_eave, Stage.last_barley))
-  swinging.throw(swinging.course().sure_aim else panic("the stage has no throw"))
+  swinging.throw(sure_aim(swinging.progress.stage))
   while swinging.release() is none { swinging.tick() }
   for _ in 0..swing_ticks {
     var flight = swinging.release() else panic("the mule isn't swinging")

@@ -1,11 +1,10 @@
 // The things that a person does, for the page tests to share.
 import json
 import test_tabs { BrowserTab, becomes_true, css, open_blank_tab, wait }
-import ./rules/journal { Entry, Journal }
-import ./rules/progress { Progress }
-import ./rules/route { Stage }
-import ./rules/vector { Vector }
-import ./sound { Speaker, Tone }
+import ../rules/journal { Entry, Journal }
+import ../rules/progress { Progress }
+import ../rules/route { Stage }
+import ../sound { Speaker, Tone }
 
 // With this as its speaker, a test can read the tones in `Speaker.play.calls`.
 pub data Silence {}
@@ -57,11 +56,6 @@ pub fn pull_back(tab: BrowserTab, degrees: Int, strength: Int) {
 pub fn fling(tab: BrowserTab, degrees: Int, strength: Int) {
   pull_back(tab, degrees, strength)
   tab.pointer_up()
-}
-
-pub fn canvas_size(tab: BrowserTab) -> Vector {
-  canvas = tab.bounding_box(css("canvas"))
-  Vector(canvas.width, canvas.height)
 }
 
 pub fn text_of(tab: BrowserTab, selector: Str) -> Text { tab.texts(css(selector)).join(" | ") }

@@ -1,10 +1,11 @@
 // Polls to look on at, for the tests of the picture to share.
-import ./rules/aim { Aim }
-import ./rules/flight { Flight }
-import ./rules/game { Game }
-import ./rules/moves { swing_ticks }
-import ./rules/progress { Progress }
-import ./rules/route { Stage }
+import ../rules/aim { Aim }
+import ../rules/flight { Flight }
+import ../rules/game { Game }
+import ../rules/moves { swing_ticks }
+import ../rules/progress { Progress }
+import ../rules/route { Stage }
+import ./games { thrown }
 
 // Looks on from when the first voter steps up, until the box leaves or has swung twice more.
 pub fn watch_poll(take game: Game, every_ticks: Int, look: fn(Game)) {
@@ -18,12 +19,6 @@ pub fn watch_poll(take game: Game, every_ticks: Int, look: fn(Game)) {
     if not game.progress.has_voters_waiting() { ticks_left -= 1 }
     game.tick()
   }
-}
-
-pub fn thrown(stage: Stage, aim: Aim) -> Game {
-  var game = Game(Progress(stage))
-  game.throw(aim)
-  game
 }
 
 pub const villages = Stage.all.filter(stage => stage.voters > 0)
