@@ -1,11 +1,12 @@
 import test_tabs { becomes_true, css }
-import ./helpers/player { fling, open_game, open_old_save, pull_back, text_of }
+import ./helpers/player { fling, pull_back, text_of }
+import ./helpers/saves { open_game, open_save, stair_save }
 
 with test_tabs
 
 test "the album has the fifteen stages in order, and names just the flowers that were won" {
   set_time_limit(2m)
-  tab = open_old_save(album: `{"flowers":["indigo","musk_rose"],"reached":"stair"}`)
+  tab = open_save(stair_save, album: `{"flowers":["indigo","musk_rose"],"reached":"stair"}`)
   tab.tap("Album")
   expect tab.texts(css(".album li h3")) == Stage.all[..15].map(stage => "{stage.title}")
   mounts = tab.texts(css(".album li p"))

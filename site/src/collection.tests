@@ -1,7 +1,6 @@
-import test_tabs { BrowserTab, TabStorageArea, becomes_true, css, wait }
-import ./helpers/player {
-  fling, in_album, old_save, open_game, open_old_save, open_stages, says, text_of,
-}
+import test_tabs { BrowserTab, becomes_true, css, wait }
+import ./helpers/player { fling, in_album, open_stages, says, text_of }
+import ./helpers/saves { crash_and_reopen, open_game, open_save, reload_on, stair_save }
 
 with test_tabs
 
@@ -32,11 +31,7 @@ test "a flower that's won on landing outlasts a crash" {
   tab = open_game(stage: :brook)
   fling(tab, 58, 100)
   expect becomes_true(10s, () => says(tab, "The mule plods on"))
-  for area in TabStorageArea.all.filter(area => area != :unsent) {
-    for key in tab.stored_keys(area) { tab.store(area, key, none, is_heard: false) }
-  }
-
-  tab.reload()
+  crash_and_reopen(tab)
   expect stored_album(tab) == `{"flowers":["marigold"],"reached":"honey_cliff"}`
   expect in_album(tab, ".name") == "Marsh Marigold"
 }
@@ -90,34 +85,34 @@ test "a flower that's won while storage is full is shown, and saved once there's
 test "an album that's cut short is reported and begun afresh, and costs no ballot" {
   set_time_limit(2m)
   (is_heard, is_reloaded) = each((true, false), (false, true))
-  tab = open_old_save(album: two_flowers)
+  tab = open_save(stair_save, album: two_flowers)
   expect in_album(tab, ".count") == "2 of 14 flowers" and tab.count(css(".unreadable")) == 0
   tab.store(:unsent, "album", two_flowers[..30], is_heard: is_heard)
   if is_reloaded { tab.reload() }
   expect text_of(tab, ".unreadable") == "The saved album can’t be read, and has been begun afresh."
-  expect tab.is_visible("29 of 49 ballots, sealed") and tab.stored(:unsent, "journal") == old_save
+  expect tab.is_visible("29 of 49 ballots, sealed") and tab.stored(:unsent, "journal") == stair_save
 
   // The report stays until the player has seen it in the album.
   expect in_album(tab, ".count, .damage").starts_with("0 of 14 flowers | The saved album can’t")
   expect tab.count(css(".unreadable")) == 0 and open_stages(tab) == 7
   expect stored_album(tab) == `{"flowers":[],"reached":"stair"}`
-  expect tab.stored(:unsent, "journal") == old_save
+  expect tab.stored(:unsent, "journal") == stair_save
 }
 
 test "the journey is still saved once a damaged album has been begun afresh, opened or not" {
   set_time_limit(2m)
-  tab = open_old_save(album: two_flowers[..30])
+  tab = open_save(stair_save, album: two_flowers[..30])
   if each(true, false) { expect in_album(tab, ".count") == "0 of 14 flowers" }
   wait(5s)
   expect stored_album(tab) == `{"flowers":[],"reached":"stair"}`
   tab.reload()
   expect text_of(tab, ".throws, .contents h3") == "7 throws | 29 of 49 ballots, sealed"
-  expect tab.stored(:unsent, "journal") == old_save
+  expect tab.stored(:unsent, "journal") == stair_save
 }
 
 test "damage that's only found as a flower is saved is reported too, and spares that flower" {
   set_time_limit(2m)
-  tab = open_old_save(album: two_flowers)
+  tab = open_save(stair_save, album: two_flowers)
   tab.click("Start again")
   tab.click("Call a new election")
   wait(4s)
@@ -132,9 +127,7 @@ test "damage that's only found as a flower is saved is reported too, and spares 
 
 test "an unreadable album is reported just once, even with nothing to put in its place" {
   set_time_limit(2m)
-  tab = open_game()
-  tab.store(:unsent, "album", two_flowers[..30])
-  tab.reload()
+  tab = open_save(none, album: two_flowers[..30])
   wait(4s)
   expect tab.count(css(".unreadable")) == 1
   tab.reload()
@@ -143,12 +136,11 @@ test "an unreadable album is reported just once, even with nothing to put in its
 
 test "a journey that's cut short is left alone, and costs no flower" {
   set_time_limit(2m)
-  tab = open_old_save(album: two_flowers)
-  tab.store(:unsent, "journal", old_save[..30])
-  tab.reload()
+  tab = open_save(stair_save, album: two_flowers)
+  reload_on(tab, stair_save[..30])
   wait(4s)
   expect text_of(tab, ".unreadable").starts_with("The saved journey can’t be read")
-  expect tab.stored(:unsent, "journal") == old_save[..30]
+  expect tab.stored(:unsent, "journal") == stair_save[..30]
   expect in_album(tab, ".count, .name") == "2 of 14 flowers | Musk Rose | Drumstick Primula"
 
   tab.click("Start again")

@@ -1,5 +1,6 @@
 import test_tabs { css, wait }
-import ./helpers/player { fling, open_game, pull_back, text_of }
+import ./helpers/player { fling, pull_back, text_of }
+import ./helpers/saves { open_game }
 
 with test_tabs
 

@@ -1,7 +1,8 @@
 import test_tabs { BoundingBox, BrowserTab, becomes_true, css, open_blank_tab, wait }
 import ./camera { Camera }
 import ./helpers/layout { canvas_size, is_within, window_of }
-import ./helpers/player { fling, open_game, open_stages, save_at, says, text_of }
+import ./helpers/player { fling, open_stages, says, standing, text_of }
+import ./helpers/saves { descent_save, hall_save, open_game, open_save, reload_on, save_at }
 import ./rules/game { Game }
 import ./rules/progress { Progress }
 import ./rules/vector { Vector }
@@ -53,8 +54,7 @@ fn near_the_hall(width: Int, height: Int, has_touch_screen: Bool = true) -> Brow
   tab.resize(width, height)
   tab.set_frame_rate(4)
   tab.visit("/")
-  tab.store(:unsent, "journal", `{"progress":{"stage":"descent","ballots":49},"throws":14}`)
-  tab.reload()
+  reload_on(tab, descent_save)
   press(tab, Vector(250.0, 100.0), false)
   angle = (28.0).to_radians()
   tab.point_at(css("main"), 250.0 - 200.0 * angle.cos(), 100.0 + 200.0 * angle.sin())
@@ -143,21 +143,10 @@ fn lift(tab: BrowserTab, is_touch: Bool) {
   if is_touch { tab.finger_up() } else { tab.pointer_up() }
 }
 
-const result_in_15 = `{"progress":{"stage":"hall","ballots":49},"throws":15,"winner":"blue_poppy"}`
-
-fn ask_at_the_hall() -> BrowserTab {
-  tab = open_game()
-  tab.store(:unsent, "journal", result_in_15, is_heard: false)
-  tab.reload()
-  tab.click("Hold another election")
-  tab
-}
-
-fn standing(tab: BrowserTab) -> Text { text_of(tab, ".throws, footer h2, .contents h3") }
-
 test "holding another election asks first, and only a yes goes ahead" {
   set_time_limit(2m)
-  tab = ask_at_the_hall()
+  tab = open_save(hall_save)
+  tab.click("Hold another election")
   expect text_of(tab, "dialog h2, dialog p")
     == "Hold another election? | This result will be gone, and the mule will set out with an empty box. The album is kept."
   tab.click("Keep the result")
@@ -165,7 +154,7 @@ test "holding another election asks first, and only a yes goes ahead" {
   tab.press("escape")
   expect_result_alone(tab)
   expect text_of(tab, ".winner") == "Blue Poppy 25"
-  expect tab.stored(:unsent, "journal") == result_in_15
+  expect tab.stored(:unsent, "journal") == hall_save
 
   tab.click("Hold another election")
   tab.click("Call a new election")
@@ -175,7 +164,8 @@ test "holding another election asks first, and only a yes goes ahead" {
 
 test "no answer touches an election that another tab has begun meanwhile, and no key plays it" {
   set_time_limit(3m)
-  (first, second) = (ask_at_the_hall(), open_game())
+  (first, second) = (open_save(hall_save), open_game())
+  first.click("Hold another election")
   second.click("Hold another election")
   second.click("Call a new election")
   fling(second, 40, 80)
@@ -192,8 +182,9 @@ test "no answer touches an election that another tab has begun meanwhile, and no
 test "nor does a yes wipe that election's result, even one that's unheard or just like the last" {
   set_time_limit(2m)
   (is_heard, next_result) =
-    each((true, result_in_15), (false, result_in_15.replace("blue_poppy", "rhododendron")))
-  tab = ask_at_the_hall()
+    each((true, hall_save), (false, hall_save.replace("blue_poppy", "rhododendron")))
+  tab = open_save(hall_save)
+  tab.click("Hold another election")
   save_at(tab, :brook, is_heard: is_heard)
   tab.store(:unsent, "journal", next_result, is_heard: is_heard)
   tab.click("Call a new election")

@@ -1,7 +1,8 @@
 // How the page's dialogs are laid out, and shut.
 import test_tabs { css }
 import ./helpers/layout { is_within, window_of }
-import ./helpers/player { open_game, text_of }
+import ./helpers/player { text_of }
+import ./helpers/saves { hall_save, open_game, open_save }
 
 with test_tabs
 
@@ -44,13 +45,7 @@ test "in no dialog is one thing printed over another" {
 
 test "a click outside the returns or the album shuts it, and doesn't reach the button behind" {
   set_time_limit(3m)
-  tab = open_game()
-  tab.store(
-    :unsent,
-    "journal",
-    `{"progress":{"stage":"hall","ballots":49},"throws":15,"winner":"blue_poppy"}`,
-  )
-  tab.reload()
+  tab = open_save(hall_save)
   tab.resize(1366, 768)
   button = tab.bounding_box("Start again")
   for opener in ["Returns", "Album"] {

@@ -1,8 +1,7 @@
 // What's won while storage is full is saved once there's room.
 import test_tabs { BrowserTab, becomes_true, role, wait }
-import ./helpers/player {
-  fling, in_album, old_save, open_game, open_old_save, says, text_of, verdict, visit,
-}
+import ./helpers/player { fling, in_album, says, standing, text_of, verdict, visit }
+import ./helpers/saves { open_game, open_save, stair_save }
 
 with test_tabs
 
@@ -17,15 +16,13 @@ fn make_room(tab: BrowserTab) {
   wait(5s)
 }
 
-fn standing(tab: BrowserTab) -> Text {
-  text_of(tab, ".throws, footer h2, .contents h3") + " | " + in_album(tab, ".count")
-}
+fn standing_and_flowers(tab: BrowserTab) -> Text { standing(tab) + " | " + in_album(tab, ".count") }
 
 const one_flower = `{"flowers":["musk_rose"],"reached":"stair"}`
 
 test "a flower that's won on a visit is saved without leaving it, and the warning goes" {
   set_time_limit(2m)
-  tab = open_old_save(album: one_flower)
+  tab = open_save(stair_save, album: one_flower)
   tab.set_storage_full(true)
   visit(tab, :millstone)
   fling(tab, 72, 100)
@@ -33,7 +30,7 @@ test "a flower that's won on a visit is saved without leaving it, and the warnin
   make_room(tab)
   expect not is_warning(tab)
   tab.reload()
-  expect standing(tab)
+  expect standing_and_flowers(tab)
     == "7 throws | The Giant’s Stair | 29 of 49 ballots, sealed | 2 of 14 flowers"
 }
 
@@ -50,7 +47,8 @@ test "ballots are saved with no further play" {
   tab = reach_millstone_unsaved()
   make_room(tab)
   tab.reload()
-  expect standing(tab) == "1 throw | Millstone | 3 of 49 ballots, sealed | 1 of 14 flowers"
+  expect standing_and_flowers(tab)
+    == "1 throw | Millstone | 3 of 49 ballots, sealed | 1 of 14 flowers"
   expect in_album(tab, ".name") == "Musk Rose"
 }
 
@@ -63,7 +61,8 @@ test "a tab that couldn't save gives way to one that saved first, and goes on wa
   wait(5s)
   expect is_warning(tab)
   tab.reload()
-  expect standing(tab).starts_with("1 throw | Apricot Terrace | 0 of 49 ballots, sealed")
+  expect standing_and_flowers(tab)
+    .starts_with("1 throw | Apricot Terrace | 0 of 49 ballots, sealed")
 }
 
 // These are all the things that a player does which are saved.
@@ -138,7 +137,7 @@ test "trying again leaves alone a save that has been torn meanwhile" {
   set_time_limit(2m)
   tab = reach_millstone_unsaved()
   tab.set_storage_full(false)
-  tab.store(:unsent, "journal", old_save[..30], is_heard: each(true, false))
+  tab.store(:unsent, "journal", stair_save[..30], is_heard: each(true, false))
   wait(5s)
-  expect tab.stored(:unsent, "journal") == old_save[..30]
+  expect tab.stored(:unsent, "journal") == stair_save[..30]
 }

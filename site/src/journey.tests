@@ -1,5 +1,8 @@
 import test_tabs { TabStorageArea, becomes_true, css, open_blank_tab, wait }
-import ./helpers/player { enter_elsewhere, fling, open_game, pull_back, save_at, says, text_of }
+import ./helpers/player { fling, pull_back, says, text_of }
+import ./helpers/saves {
+  crash_and_reopen, enter_elsewhere, open_game, open_save, reload_on, save_at,
+}
 
 with test_tabs
 
@@ -20,21 +23,13 @@ test "a browser that's killed loses no ballot" {
   tab = open_game()
   fling(tab, 40, 80)
   expect becomes_true(5s, () => tab.is_visible("3 of 49 ballots, sealed"))
-
-  // A crash can take the last minute's writes from every area but one.
-  for area in TabStorageArea.all.filter(area => area != :unsent) {
-    for key in tab.stored_keys(area) { tab.store(area, key, none, is_heard: false) }
-  }
-
-  tab.reload()
+  crash_and_reopen(tab)
   expect text_of(tab, ".contents h3") == "3 of 49 ballots, sealed"
 }
 
 test "a journey that an earlier version saved goes on, until it's called off" {
   set_time_limit(3m)
-  tab = open_game()
-  tab.store(:local, "journal", `{"progress":{"stage":"stair","ballots":29},"throws":9}`)
-  tab.reload()
+  tab = open_save(`{"progress":{"stage":"stair","ballots":29},"throws":9}`, area: :local)
   expect text_of(tab, ".throws, .contents h3") == "9 throws | 29 of 49 ballots, sealed"
   if each(false, true) {
     fling(tab, 62, 100)
@@ -87,21 +82,21 @@ test "a last flight that was called off in another tab doesn't end the new elect
   expect tab.is_visible("14 of 49 ballots, sealed")
 }
 
-// Each of these is the next thing that the tab has to save.
-type Deed = throw | ballot | crossing | leaving_village
+// The next thing that a tab has to save.
+type NextEntry = throw | ballot | crossing | leaving_village
 
 test "nothing that's done in an election that's been called off counts in the next" {
   set_time_limit(3m)
-  deed = each(Deed.throw, Deed.ballot, Deed.crossing, Deed.leaving_village)
-  tab = open_game(stage: if deed == :crossing { :brook } else { :house_beyond })
-  if deed == :crossing { pull_back(tab, 38, 92) } else { pull_back(tab, 26, 70) }
-  if deed != :throw { tab.pointer_up() }
-  if deed == :leaving_village {
+  next = each(NextEntry.all)
+  tab = open_game(stage: if next == :crossing { :brook } else { :house_beyond })
+  if next == :crossing { pull_back(tab, 38, 92) } else { pull_back(tab, 26, 70) }
+  if next != :throw { tab.pointer_up() }
+  if next == :leaving_village {
     expect becomes_true(5s, () => says(tab, "Everyone here has voted"))
   }
 
   save_at(tab, :millstone, is_heard: false)
-  if deed == :throw { tab.pointer_up() }
+  if next == :throw { tab.pointer_up() }
   expect becomes_true(5s, () => says(tab, "The millers"))
   expect tab.stored(:unsent, "journal")
     == `{"progress":{"stage":"millstone","ballots":3},"throws":0}`
@@ -157,9 +152,7 @@ test "the game goes on when nothing can be saved" {
 
 test "a save with a damaged count of throws keeps its ballots" {
   set_time_limit(3m)
-  tab = open_game()
-  tab.store(:unsent, "journal", `{"progress":{"stage":"stair","ballots":29},"throws":-1}`)
-  tab.reload()
+  tab = open_save(`{"progress":{"stage":"stair","ballots":29},"throws":-1}`)
   expect tab.is_visible("29 of 49 ballots, sealed") and tab.count(css(".unreadable")) == 0
   fling(tab, 62, 100)
   expect tab.stored(:unsent, "journal") == `{"progress":{"stage":"stair","ballots":29},"throws":1}`
@@ -169,9 +162,7 @@ const torn_save = `{"progress":{"stage":"stair","ballots":29},"thr`
 
 test "a save that can't be read is reported, and only a yes writes over it" {
   set_time_limit(3m)
-  tab = open_game()
-  tab.store(:unsent, "journal", torn_save)
-  tab.reload()
+  tab = open_save(torn_save)
   expect tab.has_text(css(".unreadable"), "The saved journey can’t be read")
 
   fling(tab, 40, 80)
@@ -191,9 +182,7 @@ test "a save that can't be read is reported, and only a yes writes over it" {
 
 test "an earlier version's save that can't be read is reported too" {
   set_time_limit(3m)
-  tab = open_game()
-  tab.store(:local, "journal", torn_save)
-  tab.reload()
+  tab = open_save(torn_save, area: :local)
   expect text_of(tab, ".unreadable").starts_with("The saved journey can’t be read")
 
   tab.click("Start again")
@@ -210,14 +199,12 @@ fn session_with(area: TabStorageArea, text: Str) -> List<Text> {
   tab.resize(400, 400)
   tab.set_frame_rate(1)
   tab.visit("/")
-  tab.store(area, "journal", text, is_heard: false)
-  tab.reload()
+  reload_on(tab, text, area: area)
   var shown: List<Text> = [text_of(tab, figures)]
 
   tab.store(area, "journal", none)
   shown.push(text_of(tab, figures))
-  tab.store(area, "journal", text, is_heard: false)
-  tab.reload()
+  reload_on(tab, text, area: area)
 
   for _ in 0..2 { tab.press("space") }
   shown.push(text_of(tab, figures))
@@ -248,9 +235,7 @@ test "a save fares the same whichever version made it, be it sound, damaged or c
 
 test "a newer save is all that counts, whatever an earlier version left" {
   set_time_limit(3m)
-  tab = open_game()
-  tab.store(:local, "journal", torn_save)
-  tab.reload()
+  tab = open_save(torn_save, area: :local)
   is_heard = each(true, false)
   save_at(tab, :brook, is_heard: is_heard)
   if not is_heard { fling(tab, 90, 30) }

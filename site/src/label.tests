@@ -1,6 +1,7 @@
 import test_tabs { BrowserTab, becomes_true, css, wait }
 import ./helpers/layout { is_within, window_of }
-import ./helpers/player { fling, open_game, save_at, says, text_of, verdict, visit }
+import ./helpers/player { fling, says, text_of, verdict, visit }
+import ./helpers/saves { open_game, open_save, save_at }
 import ./rules/route { Stage }
 
 with test_tabs
@@ -186,9 +187,7 @@ test "three consolations take turns, and a reload keeps the throws but forgets t
 
 test "a swing's gold dots are spoken of after a miss, until a reload" {
   set_time_limit(3m)
-  tab = open_game()
-  tab.store(:unsent, "journal", `{"progress":{"stage":"swallows_eave","ballots":21},"throws":6}`)
-  tab.reload()
+  tab = open_save(`{"progress":{"stage":"swallows_eave","ballots":21},"throws":6}`)
   fling(tab, 33, 74)
   expect becomes_true(20s, () => says(tab, "Press to let go"))
   tab.press("space")

@@ -1,5 +1,6 @@
 import test_tabs { BrowserTab, TabStorageArea, TestColor, css, wait }
-import ./helpers/player { Silence, fling, open_game, says, swing_across, text_of }
+import ./helpers/player { Silence, fling, says, swing_across, text_of }
+import ./helpers/saves { open_game }
 import ./rules/land { course_of }
 import ./rules/route { Stage }
 import ./sound { Speaker, Tone }

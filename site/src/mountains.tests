@@ -3,7 +3,8 @@ import ./art/spyglass { Spyglass }
 import ./art/voters { figures_at }
 import ./helpers/games { spot_of, thrown }
 import ./helpers/layout { canvas_size }
-import ./helpers/player { fling, open_game, pull_back, says, verdict, visit }
+import ./helpers/player { fling, pull_back, says, verdict, visit }
+import ./helpers/saves { open_game }
 import ./rules/aim { Aim }
 import ./rules/flight { Flight }
 import ./rules/game { Game }

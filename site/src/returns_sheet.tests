@@ -1,18 +1,12 @@
 import test_tabs { BrowserTab, becomes_true, css, wait }
 import ./helpers/layout { is_within, window_of }
-import ./helpers/player { fling, open_game, save_at, text_of, verdict, visit }
+import ./helpers/player { fling, text_of, verdict, visit }
+import ./helpers/saves { descent_save, open_game, open_save, save_at }
 
 with test_tabs
 
-fn hall_save(winner: Candidate) -> Text {
+fn result_in_17(winner: Candidate) -> Text {
   `{"progress":{"stage":"hall","ballots":49},"throws":17,"winner":"` + winner.name + `"}`
-}
-
-fn open_save(journey: Str) -> BrowserTab {
-  tab = open_game()
-  tab.store(:unsent, "journal", journey, is_heard: false)
-  tab.reload()
-  tab
 }
 
 fn is_open(tab: BrowserTab) -> Bool { tab.count(css(".returns")) == 1 }
@@ -50,7 +44,7 @@ fn expected_lines(winner: Candidate) -> List<Text> {
 test "an election that was already saved at the hall keeps its winner, and has returns" {
   set_time_limit(2m)
   (winner, votes) = each((Candidate.blue_poppy, "24 | 25"), (Candidate.rhododendron, "25 | 24"))
-  tab = open_save(hall_save(winner))
+  tab = open_save(result_in_17(winner))
   expect text_of(tab, "dt") == "Rhododendron | Blue Poppy" and text_of(tab, "dd") == votes
   expect text_of(tab, ".score").starts_with("Delivered in 17 throws.") and not is_open(tab)
 
@@ -65,7 +59,7 @@ test "an election that was already saved at the hall keeps its winner, and has r
 test "the sheet fits a phone either way up, and is opened, read to its end and closed by touch" {
   set_time_limit(5m)
   (width, height) = each((390, 800), (800, 360), (667, 375))
-  tab = open_save(hall_save(each(Candidate.all)))
+  tab = open_save(result_in_17(each(Candidate.all)))
   tab.resize(width, height)
   tab.tap("Returns")
   wait(500ms)
@@ -97,12 +91,12 @@ fn read_returns(tab: BrowserTab) -> List<Text> {
 fn expect_blue_poppy_in_17(tab: BrowserTab) {
   expect read_returns(tab) == blue_poppy_lines
   expect text_of(tab, ".throws, .winner") == "17 throws | Blue Poppy 25"
-  expect tab.stored(:unsent, "journal") == hall_save(:blue_poppy)
+  expect tab.stored(:unsent, "journal") == result_in_17(:blue_poppy)
 }
 
 test "the returns are the same after a reload, after a visit and in another tab" {
   set_time_limit(3m)
-  tab = open_save(hall_save(:blue_poppy))
+  tab = open_save(result_in_17(:blue_poppy))
   expect_blue_poppy_in_17(tab)
   tab.reload()
   expect_blue_poppy_in_17(tab)
@@ -120,7 +114,7 @@ test "the returns are the same after a reload, after a visit and in another tab"
 test "reading the returns changes nothing that's shown or saved" {
   set_time_limit(2m)
   album = `{"flowers":["aster"],"reached":"hall"}`
-  tab = open_save(hall_save(:blue_poppy))
+  tab = open_save(result_in_17(:blue_poppy))
   tab.store(:unsent, "album", album)
   (shown, keys) = (text_of(tab, ".throws, .declaration"), tab.stored_keys(:unsent))
   tab.click("Returns")
@@ -133,12 +127,12 @@ test "reading the returns changes nothing that's shown or saved" {
   wait(5s)
   expect not is_open(tab) and text_of(tab, ".throws, .declaration") == shown
   expect tab.stored_keys(:unsent) == keys and tab.stored(:unsent, "album") == album
-  expect tab.stored(:unsent, "journal") == hall_save(:blue_poppy)
+  expect tab.stored(:unsent, "journal") == result_in_17(:blue_poppy)
 }
 
 test "the button comes with the result, and the sheet is opened, scrolled and closed by the keys" {
   set_time_limit(2m)
-  tab = open_save(`{"progress":{"stage":"descent","ballots":49},"throws":14}`)
+  tab = open_save(descent_save)
   fling(tab, 28, 100)
   expect becomes_true(30s, () => {
     has_result = tab.count(css(".declaration")) == 1
@@ -168,7 +162,7 @@ test "the button comes with the result, and the sheet is opened, scrolled and cl
 
 test "another tab's new election closes the sheet, which stays shut when that reaches the hall" {
   set_time_limit(3m)
-  (first, second) = (open_save(hall_save(:blue_poppy)), open_game())
+  (first, second) = (open_save(result_in_17(:blue_poppy)), open_game())
   first.click("Returns")
   expect is_open(first) and not is_open(second)
   second.click(each("Hold another election", "Start again"))
@@ -188,8 +182,8 @@ test "another tab's new election closes the sheet, which stays shut when that re
 
 test "the sheet closes in a tab that only hears of the next election once it's over" {
   set_time_limit(2m)
-  tab = open_save(hall_save(:blue_poppy))
+  tab = open_save(result_in_17(:blue_poppy))
   tab.click("Returns")
-  tab.store(:unsent, "journal", hall_save(:rhododendron))
+  tab.store(:unsent, "journal", result_in_17(:rhododendron))
   expect not is_open(tab) and read_returns(tab) == rhododendron_lines
 }

@@ -1,5 +1,6 @@
 import test_tabs { css, wait }
-import ./helpers/player { Silence, fling, open_game, open_old_save, says, text_of }
+import ./helpers/player { Silence, fling, says, text_of }
+import ./helpers/saves { open_game, open_save, reload_on, stair_save }
 
 test "a miss twangs and bounces, unless the sound is off" with test_tabs, Speaker = Silence {} {
   set_time_limit(3m)
@@ -17,9 +18,7 @@ test "a miss twangs and bounces, unless the sound is off" with test_tabs, Speake
 test "a journey that's taken up on a swing is heard before the next throw"
     with test_tabs, Speaker = Silence {} {
   set_time_limit(3m)
-  tab = open_game()
-  tab.store(:unsent, "journal", `{"progress":{"stage":"swallows_eave","ballots":29}}`)
-  tab.reload()
+  tab = open_save(`{"progress":{"stage":"swallows_eave","ballots":29}}`)
   tab.press("space")
   expect says(tab, "Away it goes") and Speaker.wake.calls.size > 0
 }
@@ -32,12 +31,7 @@ test "each control wakes the speaker, wherever a journey is taken up"
   // These are before the throw, during the poll, and on the swing.
   for ballots in [21, 24, 29] {
     for is_keyboard in [false, true] {
-      tab.store(
-        :unsent,
-        "journal",
-        `{"progress":{"stage":"swallows_eave","ballots":` + "{ballots}}}",
-      )
-      tab.reload()
+      reload_on(tab, `{"progress":{"stage":"swallows_eave","ballots":` + "{ballots}}}")
       earlier_wakes = Speaker.wake.calls.size
       if is_keyboard { tab.press("space") } else { tab.tap(css("canvas")) }
       expect Speaker.wake.calls.size > earlier_wakes
@@ -62,7 +56,7 @@ test "a flower chimes as it's won" with test_tabs, Speaker = Silence {} {
 
 test "the sound's switch is shared between tabs, and outlasts starting again" with test_tabs {
   set_time_limit(2m)
-  (first, second) = (open_old_save(), open_game())
+  (first, second) = (open_save(stair_save), open_game())
   second.click("Sound on")
   expect first.is_visible("Sound off")
   first.click("Start again")

@@ -1,8 +1,6 @@
 import test_tabs { BrowserTab, becomes_true, css, wait }
-import ./helpers/player {
-  fling, in_album, old_save, open_game, open_old_save, open_stages, pull_back, save_at, says,
-  text_of, verdict, visit,
-}
+import ./helpers/player { fling, in_album, open_stages, pull_back, says, text_of, verdict, visit }
+import ./helpers/saves { open_game, open_save, save_at, stair_save }
 import ./rules/route { Stage }
 
 with test_tabs
@@ -27,7 +25,7 @@ test "a stage can be visited once it's passed, and the album says why not while 
 
 test "a visit offers its flower's throw after four others, and leaves the election as it was" {
   set_time_limit(3m)
-  tab = open_old_save()
+  tab = open_save(stair_save)
   expect in_album(tab, ".count") == "0 of 14 flowers" and open_stages(tab) == 7
   for _ in 0..2 {
     fling(tab, 10, 50)
@@ -57,7 +55,7 @@ test "a visit offers its flower's throw after four others, and leaves the electi
 
 test "the violet dots' directions leave the flower to the mule at Echo Gorge, but not at Millstone" {
   set_time_limit(3m)
-  tab = open_old_save()
+  tab = open_save(stair_save)
   for (stage, advice, aim) in [
     (Stage.gorge, "The mule will pick the Cobra Lily on the way to the far ledge.", "19° at 100%"),
     (
@@ -78,7 +76,7 @@ test "the violet dots' directions leave the flower to the mule at Echo Gorge, bu
 
 test "a village over a gorge has no poll or swing on a visit, and isn't said to be waiting" {
   set_time_limit(2m)
-  tab = open_old_save()
+  tab = open_save(stair_save)
   tab.click("Start again")
   tab.click("Call a new election")
   expect open_stages(tab) == 7
@@ -99,7 +97,7 @@ test "a village over a gorge has no poll or swing on a visit, and isn't said to 
 
 test "going back abandons a flight, and the flower that it has picked" {
   set_time_limit(2m)
-  tab = open_old_save()
+  tab = open_save(stair_save)
   visit(tab, :brook)
   fling(tab, 58, 100)
 
@@ -110,12 +108,13 @@ test "going back abandons a flight, and the flower that it has picked" {
   wait(3s)
   expect in_album(tab, ".count") == "0 of 14 flowers" and says(tab, "The box now outweighs")
   tab.reload()
-  expect in_album(tab, ".count") == "0 of 14 flowers" and tab.stored(:unsent, "journal") == old_save
+  expect in_album(tab, ".count") == "0 of 14 flowers"
+    and tab.stored(:unsent, "journal") == stair_save
 }
 
 test "only a yes to starting again ends a visit" {
   set_time_limit(2m)
-  tab = open_old_save()
+  tab = open_save(stair_save)
   visit(tab, :brook)
   tab.click("Start again")
   tab.click("Carry on")
@@ -127,7 +126,7 @@ test "only a yes to starting again ends a visit" {
 
 test "a visit is begun and played by the keys alone, and can lead to another" {
   set_time_limit(2m)
-  tab = open_old_save()
+  tab = open_save(stair_save)
   for stage in [Stage.brook, Stage.millstone] {
     tab.press_in("Album", "enter")
     tab.press_in("Visit {stage.title}", "space")
@@ -135,12 +134,12 @@ test "a visit is begun and played by the keys alone, and can lead to another" {
   }
 
   for _ in 0..2 { tab.press("space") }
-  expect says(tab, "Away it goes") and tab.stored(:unsent, "journal") == old_save
+  expect says(tab, "Away it goes") and tab.stored(:unsent, "journal") == stair_save
 }
 
 test "two tabs' flowers are put together, and a visit returns to the newer journey" {
   set_time_limit(3m)
-  (first, second) = (open_old_save(), open_game())
+  (first, second) = (open_save(stair_save), open_game())
   visit(first, :millstone)
   visit(second, :honey_cliff)
   fling(second, 69, 100)
@@ -158,7 +157,7 @@ test "two tabs' flowers are put together, and a visit returns to the newer journ
 
 test "two tabs that throw for flowers at once both keep them" {
   set_time_limit(2m)
-  tabs = [open_old_save(), open_game()]
+  tabs = [open_save(stair_save), open_game()]
   visit(tabs[0], :millstone)
   visit(tabs[1], :apricot_terrace)
   fling(tabs[0], 72, 100)
@@ -171,7 +170,7 @@ test "two tabs that throw for flowers at once both keep them" {
 
 test "a poll or a swing that another tab has begun stands still, and doesn't disturb a visit" {
   set_time_limit(2m)
-  tab = open_old_save()
+  tab = open_save(stair_save)
   visit(tab, :millstone)
   pull_back(tab, 66, 90)
   ballots = each(40, 48)
@@ -186,7 +185,7 @@ test "a poll or a swing that another tab has begun stands still, and doesn't dis
 
 test "a visit returns to a newer journey that it never heard of" {
   set_time_limit(2m)
-  tab = open_old_save()
+  tab = open_save(stair_save)
   visit(tab, :millstone)
   save_at(tab, :needle, is_heard: false)
   tab.click("Back to the election")

@@ -1,8 +1,5 @@
-// The things that a person does, for the page tests to share.
-import json
-import test_tabs { BrowserTab, becomes_true, css, open_blank_tab, wait }
-import ../rules/journal { Entry, Journal }
-import ../rules/progress { Progress }
+// What a person does on the page, and reads there.
+import test_tabs { BrowserTab, becomes_true, css, wait }
 import ../rules/route { Stage }
 import ../sound { Speaker, Tone }
 
@@ -12,38 +9,6 @@ pub data Silence {}
 pub Silence is Speaker {
   fn wake(self) {}
   fn play(self, _tone: Tone) {}
-}
-
-// The game moves in fixed ticks, so it plays the same at a frame rate that's quick to test.
-pub fn open_game(stage: Stage? = none, browser: Str = "tab") -> BrowserTab {
-  tab = open_blank_tab(browser: browser)
-  tab.resize(1000, 640)
-  tab.set_frame_rate(4)
-  tab.visit("/")
-  if stage is some(start) {
-    save_at(tab, start, is_heard: false)
-    tab.reload()
-  }
-
-  wait(600ms)
-  tab
-}
-
-// Saves a journey, as another tab would. A tab that's frozen doesn't hear of it.
-pub fn save_at(tab: BrowserTab, stage: Stage, is_heard: Bool = true) {
-  var saved = Journal()
-  saved.enter(:advance(Progress(stage), :blue_poppy))
-  tab.store(:unsent, "journal", json.encode(saved), is_heard: is_heard)
-}
-
-pub fn stored_journal(tab: BrowserTab) -> Journal {
-  json.decode<Journal>(tab.stored(:unsent, "journal") else panic("nothing is saved"))
-}
-
-pub fn enter_elsewhere(tab: BrowserTab, entry: Entry) {
-  var saved = stored_journal(tab)
-  saved.enter(entry)
-  tab.store(:unsent, "journal", json.encode(saved))
 }
 
 pub fn pull_back(tab: BrowserTab, degrees: Int, strength: Int) {
@@ -60,6 +25,8 @@ pub fn fling(tab: BrowserTab, degrees: Int, strength: Int) {
 
 pub fn text_of(tab: BrowserTab, selector: Str) -> Text { tab.texts(css(selector)).join(" | ") }
 
+pub fn standing(tab: BrowserTab) -> Text { text_of(tab, ".throws, footer h2, .contents h3") }
+
 pub fn says(tab: BrowserTab, words: Str) -> Bool { tab.has_text(css(".directions"), words) }
 
 // The two polls end at different points in the mule's swing.
@@ -75,17 +42,6 @@ pub fn in_album(tab: BrowserTab, selector: Str) -> Text {
   words = text_of(tab, ".album :is({selector})")
   tab.press("escape")
   words
-}
-
-// A journey as it was saved before there was an album.
-pub const old_save = `{"progress":{"stage":"stair","ballots":29},"throws":7}`
-
-pub fn open_old_save(album: Str? = none) -> BrowserTab {
-  tab = open_game()
-  tab.store(:unsent, "journal", old_save, is_heard: false)
-  tab.store(:unsent, "album", album, is_heard: false)
-  tab.reload()
-  tab
 }
 
 pub fn visit(tab: BrowserTab, stage: Stage) {
