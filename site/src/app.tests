@@ -1,8 +1,6 @@
 import test_tabs { BrowserTab, becomes_true, css, open_tab, wait }
 import ./helpers/games { spot_of }
-import ./helpers/player {
-  fling, in_album, open_stages, says, swing_across, text_of, verdict, visit,
-}
+import ./helpers/player { fling, in_album, open_stages, says, swing_across, text_of, verdict, visit }
 import ./helpers/saves { open_game }
 import ./rules/aim { Aim }
 import ./rules/land { course_of }

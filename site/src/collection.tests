@@ -110,7 +110,7 @@ test "the journey is still saved once a damaged album has been begun afresh, ope
   expect tab.stored(:unsent, "journal") == stair_save
 }
 
-test "damage that's only found as a flower is saved is reported too, and spares that flower" {
+test "damage that's only found as a flower is saved is reported, and spares that flower" {
   set_time_limit(2m)
   tab = open_save(stair_save, album: two_flowers)
   tab.click("Start again")

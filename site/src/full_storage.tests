@@ -133,7 +133,7 @@ test "a warning that's dismissed stays away while storage is still full" {
   expect not is_warning(tab)
 }
 
-test "trying again leaves alone a save that has been torn meanwhile" {
+test "trying a failed save again leaves alone a save that has been torn meanwhile" {
   set_time_limit(2m)
   tab = reach_millstone_unsaved()
   tab.set_storage_full(false)

@@ -1,8 +1,6 @@
 import test_tabs { TabStorageArea, becomes_true, css, open_blank_tab, wait }
 import ./helpers/player { fling, pull_back, says, text_of }
-import ./helpers/saves {
-  crash_and_reopen, enter_elsewhere, open_game, open_save, reload_on, save_at,
-}
+import ./helpers/saves { crash_and_reopen, enter_elsewhere, open_game, open_save, reload_on, save_at }
 
 with test_tabs
 
@@ -180,7 +178,7 @@ test "a save that can't be read is reported, and only a yes writes over it" {
     == `{"progress":{"stage":"apricot_terrace","ballots":0},"throws":1}`
 }
 
-test "an earlier version's save that can't be read is reported too" {
+test "an earlier version's save that can't be read is reported" {
   set_time_limit(3m)
   tab = open_save(torn_save, area: :local)
   expect text_of(tab, ".unreadable").starts_with("The saved journey can’t be read")

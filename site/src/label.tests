@@ -95,7 +95,7 @@ test "the whole page fits a phone either way up, with its longest directions and
   expect_everything_in_view(tab)
 }
 
-test "it fits with the longest directions that leave a flower to the mule, too" {
+test "the whole page fits a phone with the longest directions that leave a flower to the mule" {
   set_time_limit(5m)
   tab = open_game(stage: :last_barley)
   visit(tab, :needle)

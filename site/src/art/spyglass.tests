@@ -15,7 +15,7 @@ test "the hall is shown whole, and clear of the mule, on any shape of screen" {
   expect (camera.to_screen(doorstep, screen) - lens.center).direction().dot(lens.bearing) > 0.9999
 }
 
-test "it's shown only while the pair wait on the last ledge" (stage: Stage) {
+test "the spyglass is shown only while the pair wait on the last ledge" (stage: Stage) {
   screen = laptop
   var game = Game(Progress(stage))
   expect (Spyglass.during(game, Camera(game, screen), screen) is not none) == (stage == :descent)

@@ -66,3 +66,9 @@ pub fn verdict(tab: BrowserTab) -> Text {
   expect becomes_true(5s, () => not says(tab, "Back to the ledge"))
   said
 }
+
+// Expects the result of an election of 15 throws, with no sheet or question over it.
+pub fn expect_result_alone(tab: BrowserTab) {
+  expect text_of(tab, ".score") == "Delivered in 15 throws. It can be done in 15."
+  expect tab.count(css("dialog")) == 0
+}

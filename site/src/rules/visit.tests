@@ -26,7 +26,7 @@ test "the way back from beyond the greatest peak doesn't end in a jump" {
   expect visit.ending?.outcome == :landed
 }
 
-test "any other throw comes back as smoothly" (stage: Stage, aim: Aim) {
+test "the pair come back smoothly from any throw on a visit" (stage: Stage, aim: Aim) {
   var visit = visit_to(if stage == :hall { :descent } else { stage })
   throw_and_return(edit visit, aim)
 }
