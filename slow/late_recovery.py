@@ -9,9 +9,9 @@ import time
 
 sys.path.append(str(pathlib.Path(__file__).parent.parent / "test"))
 
-from chromium import expect
-from crashes import (AT_WEAVERS_SHELF, HOLD_DATABASES, crashed, reach_millstone,
-                     reach_weavers_shelf, reopened)
+from helpers.chromium import expect
+from helpers.profiles import (AT_WEAVERS_SHELF, HOLD_DATABASES, crashed, reach_millstone,
+                              reach_weavers_shelf, reopened)
 
 with crashed(reach_millstone, reach_weavers_shelf) as profile:
     for seconds in [25, 70]:

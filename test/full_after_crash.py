@@ -1,7 +1,8 @@
 #!/usr/bin/env -S python3 -B
 """A crash can undo the making of room, and what it took still comes back."""
-from chromium import expect, wait_until
-from crashes import AT_WEAVERS_SHELF, crashed, reach_millstone, reach_weavers_shelf, reopened
+from helpers.chromium import expect, wait_until
+from helpers.profiles import (AT_WEAVERS_SHELF, crashed, reach_millstone, reach_weavers_shelf,
+                              reopened)
 
 FILL = """for (let size = 1 << 20; size >= 1; size >>= 1) {
   try { for (;;) localStorage.filler = (localStorage.filler ?? '') + 'x'.repeat(size) } catch {}

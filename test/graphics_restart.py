@@ -3,7 +3,7 @@
 import tempfile
 import time
 
-from chromium import Browser, expect, wait_until
+from helpers.chromium import Browser, expect, wait_until
 
 SAVES = """
   localStorage['stet-account/:unsent/journal'] = '{"progress":{"stage":"stair","ballots":29},"throws":7}'

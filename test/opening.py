@@ -2,8 +2,8 @@
 """With no crash, a throw flies and counts however slow storage is, and even if it's refused."""
 import tempfile
 
-from chromium import expect
-from crashes import AT_MILLSTONE, HOLD_DATABASES, reopened
+from helpers.chromium import expect
+from helpers.profiles import AT_MILLSTONE, HOLD_DATABASES, reopened
 
 
 def refuse(*names):

@@ -2,9 +2,9 @@
 """Whatever is played before a crash's losses are put back, they all come back."""
 import time
 
-from chromium import expect
-from crashes import (AT_MILLSTONE, AT_WEAVERS_SHELF, HOLD_DATABASES, crashed, reach_millstone,
-                     reach_weavers_shelf, reopened)
+from helpers.chromium import expect
+from helpers.profiles import (AT_MILLSTONE, AT_WEAVERS_SHELF, HOLD_DATABASES, crashed,
+                              reach_millstone, reach_weavers_shelf, reopened)
 
 
 def miss(browser):

@@ -2,7 +2,7 @@
 """A drag with the mouse's right button neither aims nor throws. A page test can't make one."""
 import tempfile
 
-from chromium import Browser, expect
+from helpers.chromium import Browser, expect
 
 with tempfile.TemporaryDirectory(ignore_cleanup_errors=True) as profile, Browser(profile) as browser:
     browser.open()

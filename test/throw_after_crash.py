@@ -4,8 +4,8 @@ import shutil
 import tempfile
 import time
 
-from chromium import Browser, expect
-from crashes import AT_WEAVERS_SHELF, reach_millstone, reach_weavers_shelf
+from helpers.chromium import Browser, expect
+from helpers.profiles import AT_WEAVERS_SHELF, reach_millstone, reach_weavers_shelf
 
 with tempfile.TemporaryDirectory(ignore_cleanup_errors=True) as folder:
     with Browser(f"{folder}/killed") as browser:

@@ -4,7 +4,7 @@ import shutil
 import tempfile
 import time
 
-from chromium import Browser
+from .chromium import Browser
 
 # No database opens until the test calls `release()`.
 HOLD_DATABASES = """{
