@@ -1,6 +1,8 @@
 import test_tabs { BrowserTab, becomes_true, css, open_tab, wait }
 import ./helpers/games { spot_of }
-import ./helpers/player { fling, in_album, open_stages, says, swing_across, text_of, verdict, visit }
+import ./helpers/player {
+  fling, in_album, open_stages, says, standing, swing_across, text_of, verdict, visit,
+}
 import ./helpers/saves { open_game }
 import ./rules/aim { Aim }
 import ./rules/land { course_of }
@@ -16,6 +18,17 @@ test "the picture has blue sky above and brown rock below" {
   sky = tab.color_at(css("canvas"), 300.0, 30.0)
   rock = tab.color_at(css("canvas"), 500.0, tab.bounding_box(css("canvas")).height - 30.0)
   expect sky.b > sky.r and rock.r > rock.b
+}
+
+test "the first village is played as the README says" {
+  set_time_limit(2m)
+  tab = open_game()
+  for _ in 0..5 { tab.press("down") }
+  expect text_of(tab, ".aim") == "40° at 80%"
+  tab.press("space")
+  expect becomes_true(15s, () => says(tab, "The millers"))
+  expect standing(tab) == "1 throw | Millstone | 3 of 49 ballots, sealed"
+  expect in_album(tab, ".name") == "Musk Rose"
 }
 
 test "a whole election, from the first throw to the count and round again" {

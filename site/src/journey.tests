@@ -1,6 +1,8 @@
 import test_tabs { TabStorageArea, becomes_true, css, open_blank_tab, wait }
 import ./helpers/player { fling, pull_back, says, text_of }
-import ./helpers/saves { crash_and_reopen, enter_elsewhere, open_game, open_save, reload_on, save_at }
+import ./helpers/saves {
+  crash_and_reopen, enter_elsewhere, open_game, open_save, reload_on, save_at,
+}
 
 with test_tabs
 

@@ -1,4 +1,6 @@
-import ../helpers/games { after_a_missed_swing, expect_smooth_step, run_on, sure_aim, throw_surely, would_land }
+import ../helpers/games {
+  after_a_missed_swing, expect_smooth_step, run_on, sure_aim, throw_surely, would_land,
+}
 import ./route { Stage }
 
 fn play_to_the_end(edit game: Game) {
@@ -140,7 +142,9 @@ test "every tick from one throw to the next is smooth, all across a stage's thro
   }
 }
 
-test "every tick from one throw to the next is smooth, for any throw" (stage: Stage, aim: Aim) { throw_smoothly(stage, aim) }
+test "every tick from one throw to the next is smooth, for any throw" (stage: Stage, aim: Aim) {
+  throw_smoothly(stage, aim)
+}
 
 test "every tick after a swing is smooth, whenever it's let go" {
   set_time_limit(120s)
