@@ -50,7 +50,8 @@ pub fn read_again() {
   @saved.read_again()
 }
 
-// If it isn't, what was done at `progress` is out of date, and may be from another election.
+// Once the save has moved, what was done at `progress` is out of date, and may even be from another
+// election.
 pub fn is_still_at(progress: Progress) -> Bool {
   read_again()
   @journal.progress == progress

@@ -108,8 +108,11 @@ test "a yes to another election spares a later result, even one that's unheard o
     each((true, hall_save), (false, hall_save.replace("blue_poppy", "rhododendron")))
   tab = open_save(hall_save)
   tab.click("Hold another election")
+  is_hidden = each(false, true)
+  if is_hidden { tab.hide() }
   save_at(tab, :brook, is_heard: is_heard)
   tab.store(:unsent, "journal", next_result, is_heard: is_heard)
+  if is_hidden { tab.show() }
   tab.click("Call a new election")
   expect_result_alone(tab)
   expect tab.stored(:unsent, "journal") == next_result
